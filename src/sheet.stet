@@ -1,0 +1,73 @@
+// All that the designer has entered about one assembly. Its surfaces lie along one axis, and parts
+// touch where their dimensions name the same surface.
+import ./name { Name }
+import ./units { Length, Mm, Tolerance }
+
+// On this part, the surface `to` lies `nominal` further along the axis than `from`.
+pub data Dimension { part: Name, from: Name, to: Name, nominal: Length, tolerance: Tolerance }
+  where from.key != to.key, "a dimension needs two different surfaces"
+
+pub fn Dimension.smallest(self) -> Mm { @nominal + @tolerance.lower }
+pub fn Dimension.largest(self) -> Mm { @nominal + @tolerance.upper }
+
+// The sizes at which a gap works, including the limits themselves.
+pub data Need { at_least: Length?, at_most: Length? }
+  where are_valid_limits(at_least, at_most), "a gap needs a limit, and its limits must be in order"
+
+pub fn are_valid_limits(at_least: Length?, at_most: Length?) -> Bool {
+  match (at_least, at_most) {
+    (some(low), some(high)) => low <= high
+    (none, none) => false
+    else => true
+  }
+}
+
+// A gap's size is how much further along the axis `to` lies than `from`.
+pub data Gap { name: Name, from: Name, to: Name, need: Need }
+  where from.key != to.key, "a gap needs two different surfaces"
+
+pub data Sheet {
+  dimensions: List<Dimension> = [],
+  gaps: List<Gap> = [],
+  bought_in: List<Name> = [],
+}
+
+pub fn Sheet.is_bought_in(self, part: Name) -> Bool { @bought_in.any(each => each.key == part.key) }
+
+pub fn Sheet.has_part(self, part: Name) -> Bool {
+  @dimensions.any(dimension => dimension.part.key == part.key)
+}
+
+pub fn Sheet.toggle_bought_in(edit self, part: Name) {
+  if @is_bought_in(part) {
+    @bought_in.retain(each => each.key != part.key)
+  } else {
+    @bought_in.push(part)
+  }
+}
+
+// A bought-in part that's given a new name stays bought in.
+pub fn Sheet.replace_dimension(edit self, index: Size, dimension: Dimension) {
+  require index < @dimensions.size
+
+  is_renamed = not @has_part(dimension.part) and not @is_bought_in(dimension.part)
+  if is_renamed and @is_bought_in(@dimensions[index].part) { @bought_in.push(dimension.part) }
+  @dimensions[index] = dimension
+}
+
+// The decimals that show the smallest unit in any length here, and at least two.
+pub fn Sheet.places(self) -> Size {
+  var lengths = List<Mm>()
+  for dimension in @dimensions {
+    lengths.extend([dimension.nominal, dimension.tolerance.lower, dimension.tolerance.upper])
+  }
+
+  for gap in @gaps {
+    if gap.need.at_least is some(limit) { lengths.push(limit) }
+    if gap.need.at_most is some(limit) { lengths.push(limit) }
+  }
+
+  var places: Size = 2
+  for length in lengths { places = max(places, units.places_needed(length)) }
+  places
+}
