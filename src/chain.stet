@@ -1,0 +1,106 @@
+// Finds the chain of dimensions behind a gap. Surfaces are the nodes of a graph, known by their
+// names' keys, and dimensions are its edges.
+import ./name { Name }
+import ./sheet { Dimension, Gap }
+
+// The dimension at this index. It adds if the chain crosses it in the direction that it was
+// entered, and otherwise subtracts.
+pub data Link { index: Size, adds: Bool }
+
+pub fn Link.start(self, dimensions: [Dimension]) -> read Name {
+  if @adds { dimensions[@index].from } else { dimensions[@index].to }
+}
+
+pub fn Link.end(self, dimensions: [Dimension]) -> read Name {
+  if @adds { dimensions[@index].to } else { dimensions[@index].from }
+}
+
+pub type Finding =
+  | one(List<Link>)
+  | missing
+  // There may be more than these two.
+  | competing(List<Link>, List<Link>)
+
+// The links that lead away from each surface.
+type Exits = Map<Text, List<Link>>
+
+// The surfaces that a search reached, nearest first, each with the link that led to it.
+type Arrivals = Map<Text, Link?>
+
+fn exits_of(dimensions: [Dimension]) -> Exits {
+  var exits = Exits()
+  for index, dimension in dimensions {
+    exits.get_or_insert(dimension.from.key, []).push(Link { index, adds: true })
+    exits.get_or_insert(dimension.to.key, []).push(Link { index, adds: false })
+  }
+
+  exits
+}
+
+// Searches breadth first, without crossing the dimensions whose indexes are in `avoided`.
+fn explore(dimensions: [Dimension], exits: Exits, start: Str, avoided: Set<Size>) -> Arrivals {
+  var arrivals = Arrivals(), queue = Deque<Text>()
+  arrivals[start] = none
+  queue.push_back(start)
+  while queue.pop_front() is some(surface) {
+    links = exits.get(surface) else continue
+    for link in links {
+      next = link.end(dimensions).key
+      if avoided.has(link.index) or arrivals.has(next) { continue }
+      arrivals[next] = link
+      queue.push_back(next)
+    }
+  }
+
+  arrivals
+}
+
+fn route_to(dimensions: [Dimension], arrivals: Arrivals, goal: Str) -> List<Link> {
+  var links = List<Link>(), surface: Text = goal
+  while arrivals.get(surface) is some(some(link)) {
+    links.push(link)
+    surface = link.start(dimensions).key
+  }
+
+  links.reversed()
+}
+
+// Another chain exists just if some surface on this one leads to another without using its links.
+fn find_rival(dimensions: [Dimension], exits: Exits, links: [Link]) -> List<Link>? {
+  avoided = Set.of(links.map(link => link.index))
+  var links_before = Map<Text, Size>()
+  for at, link in links { links_before[link.end(dimensions).key] = at + 1 }
+
+  for at, link in links {
+    arrivals = explore(dimensions, exits, link.start(dimensions).key, avoided)
+    for surface, _ in arrivals {
+      if links_before.get(surface) is some(rejoin) and rejoin > at {
+        return links[..at] + route_to(dimensions, arrivals, surface) + links[rejoin..]
+      }
+    }
+  }
+
+  none
+}
+
+fn find(dimensions: [Dimension], exits: Exits, gap: Gap) -> Finding {
+  arrivals = explore(dimensions, exits, gap.from.key, Set())
+  if not arrivals.has(gap.to.key) { return :missing }
+
+  links = route_to(dimensions, arrivals, gap.to.key)
+  if find_rival(dimensions, exits, links) is some(rival) { return :competing(links, rival) }
+  :one(links)
+}
+
+// Returns a finding for each gap, in order.
+pub fn find_all(dimensions: [Dimension], gaps: [Gap]) -> List<Finding> {
+  exits = exits_of(dimensions)
+  gaps.map(gap => find(dimensions, exits, gap))
+}
+
+// Returns the surfaces that dimensions connect to this one, nearest first, to show where a missing
+// chain breaks off.
+pub fn connected_to(dimensions: [Dimension], surface: Name) -> List<Name> {
+  arrivals = explore(dimensions, exits_of(dimensions), surface.key, Set())
+  arrivals.values().filter_map(arrival => arrival.map(link => link.end(dimensions)))
+}
