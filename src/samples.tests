@@ -1,19 +1,33 @@
 // Short ways to write a sheet in a test.
 import ./name { Name }
-import ./sheet { Dimension, Gap, Need }
-import ./units { Length }
+import ./sheet { Dimension, Gap, Need, Offer }
+import ./units { Length, Tolerance }
 
 pub fn named(text: Str) -> Name { Name.of(text) else panic("a test's name is blank") }
 
-// Reads a part, two surfaces, a nominal size and a tolerance, as in "body a b 10 0.1".
+pub fn tolerance(text: Str) -> Tolerance {
+  units.read_tolerance(text) catch _ { panic("that's no tolerance") }
+}
+
+fn offer(text: Str) -> Offer {
+  (finer, price) = text.cut('=')
+  Offer {
+    tolerance: tolerance(finer),
+    price: units.read_price(price else "") catch _ { panic("that's no price") },
+  }
+}
+
+// Reads a part, two surfaces, a nominal size, a tolerance and any offers, as in
+// "body a b 10 0.1 0.05=1.50".
 pub fn dimension(line: Str) -> Dimension {
-  [part, from, to, nominal, tolerance] = line.words().list() else panic("it takes five words")
+  words = line.words().list()
   Dimension {
-    part: named(part),
-    from: named(from),
-    to: named(to),
-    nominal: units.read_length(nominal) catch _ { panic("that's no length") },
-    tolerance: units.read_tolerance(tolerance) catch _ { panic("that's no tolerance") },
+    part: named(words[0]),
+    from: named(words[1]),
+    to: named(words[2]),
+    nominal: units.read_length(words[3]) catch _ { panic("that's no length") },
+    tolerance: tolerance(words[4]),
+    offers: words[5..].map(word => offer(word)),
   }
 }
 

@@ -1,14 +1,32 @@
 // All that the designer has entered about one assembly. Its surfaces lie along one axis, and parts
 // touch where their dimensions name the same surface.
 import ./name { Name }
-import ./units { Length, Mm, Tolerance }
+import ./units { Length, Mm, Money, Price, Tolerance }
+
+// What it adds to the cost of one assembly to machine a dimension to this tolerance.
+pub data Offer { tolerance: Tolerance, price: Price }
 
 // On this part, the surface `to` lies `nominal` further along the axis than `from`.
-pub data Dimension { part: Name, from: Name, to: Name, nominal: Length, tolerance: Tolerance }
+pub data Dimension {
+  part: Name,
+  from: Name,
+  to: Name,
+  nominal: Length,
+  tolerance: Tolerance,
+  offers: List<Offer> = [],
+}
   where from.key != to.key, "a dimension needs two different surfaces"
 
 pub fn Dimension.smallest(self) -> Mm { @nominal + @tolerance.lower }
 pub fn Dimension.largest(self) -> Mm { @nominal + @tolerance.upper }
+
+// The lowest price for this tolerance, or none if it has no price.
+pub fn Dimension.price_of(self, tolerance: Tolerance) -> Price? {
+  @offers.filter(offer => offer.tolerance == tolerance).map(offer => offer.price).min()
+}
+
+// A tolerance that has no price is ordinary machining, and costs nothing extra.
+pub fn Dimension.price(self) -> Price { @price_of(@tolerance) else 0 }
 
 // The sizes at which a gap works, including the limits themselves.
 pub data Need { at_least: Length?, at_most: Length? }
@@ -30,6 +48,8 @@ pub data Sheet {
   dimensions: List<Dimension> = [],
   gaps: List<Gap> = [],
   bought_in: List<Name> = [],
+  // The most to spend on finer machining in one assembly, or none for no limit.
+  budget: Price? = none,
 }
 
 pub fn Sheet.is_bought_in(self, part: Name) -> Bool { @bought_in.any(each => each.key == part.key) }
@@ -54,6 +74,8 @@ pub fn Sheet.replace_dimension(edit self, index: Size, dimension: Dimension) {
   if is_renamed and @is_bought_in(@dimensions[index].part) { @bought_in.push(dimension.part) }
   @dimensions[index] = dimension
 }
+
+pub fn Sheet.spent(self) -> Money { @dimensions.sum(dimension => Money(dimension.price())) }
 
 // The decimals that show the smallest unit in any length here, and at least two.
 pub fn Sheet.places(self) -> Size {
