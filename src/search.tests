@@ -1,0 +1,70 @@
+import random
+import ./units { Tolerance }
+
+fn upgrade(index: Size, cost: Int, raises_low: Int, lowers_high: Int) -> Upgrade {
+  Upgrade {
+    change: Change { index, tolerance: Tolerance { lower: 0, upper: 0 } },
+    cost: Money(cost),
+    raises_low: Mm(raises_low),
+    lowers_high: Mm(lowers_high),
+  }
+}
+
+fn random_choices(edit rng: random.Rng, count: Size) -> List<List<Upgrade>> {
+  List.filled_by(count, index => List.filled_by(rng.below(4), _ => {
+    upgrade(index, rng.below(12) - 1, rng.below(8), rng.below(8))
+  }))
+}
+
+fn outcome(upgrades: [Upgrade], excess: Excess) -> (Money, Mm, Mm) {
+  (
+    upgrades.sum(each => each.cost),
+    max(excess.under - upgrades.sum(each => each.raises_low), 0),
+    max(excess.over - upgrades.sum(each => each.lowers_high), 0),
+  )
+}
+
+test "the best value for money isn't always part of the cheapest cure" {
+  choices = [[upgrade(0, 3, 4, 0)], [upgrade(1, 5, 5, 0)]].map(each => copy each[..])
+  found = plans(choices, Excess { under: 5, over: 0 })
+  expect found.best.map(plan => found.upgrades(plan)) == [[], choices[0], choices[1]]
+}
+
+test "no combination of upgrades beats the plans that are found" {
+  var rng = random.new(1)
+  for _ in 0..200 {
+    choices = random_choices(edit rng, rng.below(6))
+    excess = Excess { under: Mm(rng.below(20)), over: Mm(rng.below(20)) }
+    found = plans(choices, excess)
+    expect found.is_exhaustive
+
+    var combinations: List<List<Upgrade>> = [[]]
+    for upgrades in choices {
+      combinations += combinations.flat_map(taken => upgrades.map(each => taken + [each]))
+    }
+
+    for plan in found.best {
+      taken = found.upgrades(plan)
+      expect combinations.has(taken)
+      expect outcome(taken, excess) == (plan.cost, plan.excess.under, plan.excess.over)
+    }
+
+    for taken in combinations {
+      (cost, under, over) = outcome(taken, excess)
+      expect found.best.any(plan => {
+        plan.cost <= cost and plan.excess.under <= under and plan.excess.over <= over
+      })
+    }
+  }
+}
+
+test "a search that's cut short says so, and its plans still add up" {
+  var rng = random.new(2)
+  excess = Excess { under: 40, over: 40 }
+  found = plans(random_choices(edit rng, 30), excess, max_plans: 300)
+  expect not found.is_exhaustive and found.best.size <= 10
+  expect found.best.any(plan => plan.excess.total() == 0)
+  for plan in found.best {
+    expect outcome(found.upgrades(plan), excess) == (plan.cost, plan.excess.under, plan.excess.over)
+  }
+}
