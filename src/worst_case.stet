@@ -66,3 +66,10 @@ pub fn Limits.shift_to_fit(self, need: Need) -> Mm? {
     none
   }
 }
+
+// Returns whether a gap that's halfway between these limits would work.
+pub fn Limits.has_middle_in(self, need: Need) -> Bool {
+  if need.at_least is some(least) and @low + @high < least * 2 { return false }
+  if need.at_most is some(most) and @low + @high > most * 2 { return false }
+  true
+}
