@@ -1,0 +1,62 @@
+// A sheet together with its gaps' chains, and what a suggestion would do to those gaps.
+import ./chain { Finding, Link }
+import ./estimate { Estimate }
+import ./sheet { Sheet }
+import ./tighten { Change }
+import ./worst_case { Limits }
+
+// The sheet can't be changed here, so the findings can't go stale. There's one for each gap.
+pub type Analysis {
+  pub readonly sheet: Sheet,
+  pub readonly findings: List<Finding>,
+  pub readonly places: Size,
+}
+
+pub fn Analysis.new(take sheet: Sheet) -> Analysis {
+  (findings, places) = (chain.find_all(sheet.dimensions, sheet.gaps), sheet.places())
+  Analysis { sheet, findings, places }
+}
+
+pub data Figures { limits: Limits, estimate: Estimate }
+
+pub fn Figures.of(sheet: Sheet, links: [Link]) -> Figures {
+  Figures {
+    limits: worst_case.limits(sheet.dimensions, links),
+    estimate: estimate.of(sheet.dimensions, links),
+  }
+}
+
+// Returns none for a gap that's flagged.
+pub fn Analysis.figures(self, gap: Size) -> Figures? {
+  :one(links) = @findings[gap] else return none
+  Figures.of(@sheet, links)
+}
+
+// The indexes of the gaps that have no chain, or competing ones.
+pub fn Analysis.flagged(self) -> List<Size> {
+  var flagged = List<Size>()
+  for gap, finding in @findings {
+    if finding is not :one(_) { flagged.push(gap) }
+  }
+
+  flagged
+}
+
+pub data Effect { gap: Size, before: Figures, after: Figures }
+
+// Reports on every gap whose chain crosses a part that's changed, even by another dimension.
+pub fn Analysis.effects(self, changes: [Change]) -> List<Effect> {
+  changed = tighten.apply(@sheet, changes)
+  parts = Set.of(changes.map(change => @sheet.dimensions[change.index].part.key))
+
+  var effects = List<Effect>()
+  for gap, finding in @findings {
+    :one(links) = finding else continue
+    if links.any(link => parts.has(@sheet.dimensions[link.index].part.key)) {
+      before = Figures.of(@sheet, links)
+      effects.push(Effect { gap, before, after: Figures.of(changed, links) })
+    }
+  }
+
+  effects
+}
