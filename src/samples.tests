@@ -1,6 +1,7 @@
 // Short ways to write a sheet in a test.
+import json
 import ./name { Name }
-import ./sheet { Dimension, Gap, Need, Offer }
+import ./sheet { Dimension, Gap, Need, Offer, Sheet }
 import ./units { Length, Tolerance }
 
 pub fn named(text: Str) -> Name { Name.of(text) else panic("a test's name is blank") }
@@ -40,4 +41,10 @@ pub fn gap(from: Str, to: Str, at_least: Length?, at_most: Length?) -> Gap {
     to: named(to),
     need: Need { at_least, at_most },
   }
+}
+
+pub const steam_valve_json: [u8] = embed "../examples/steam-valve.json"
+
+pub fn steam_valve() -> Sheet {
+  json.decode_saved<Sheet>(steam_valve_json) catch _ { panic("the example doesn't load") }
 }

@@ -1,5 +1,6 @@
 // All that the designer has entered about one assembly. Its surfaces lie along one axis, and parts
 // touch where their dimensions name the same surface.
+import json { Json }
 import ./name { Name }
 import ./units { Length, Mm, Money, Price, Tolerance }
 
@@ -51,6 +52,8 @@ pub data Sheet {
   // The most to spend on finer machining in one assembly, or none for no limit.
   budget: Price? = none,
 }
+
+pub Sheet is Json { is_saved = true }
 
 pub fn Sheet.is_bought_in(self, part: Name) -> Bool { @bought_in.any(each => each.key == part.key) }
 

@@ -1,0 +1,40 @@
+// Keeps a sheet in a JSON file, without overwriting what anyone else has put there.
+import io
+import json
+import ./sheet { Sheet }
+
+// How long to wait for another copy of the program that's saving the same file.
+const max_wait = 2s
+
+// `ours` has the contents that are safe to replace: those that were last read or saved, and those
+// of any saves since then that failed, since a save can fail after it has taken effect.
+pub type SheetFile { path: Path, ours: List<List<u8>> }
+
+pub data ChangedElsewhere {}
+
+ChangedElsewhere is Shown {
+  fn text(self) -> LogLine { "something else has changed the file" }
+}
+
+// A file that's missing is an empty sheet, and is only created by the first save.
+pub fn open(path: Path) -> (SheetFile, Sheet) {
+  contents = io.read(path) catch io.Error { reason: :missing, .. } {
+    return (SheetFile { path, ours: [] }, Sheet {})
+  }
+
+  sheet = json.decode_saved<Sheet>(contents)
+  (SheetFile { path, ours: [contents] }, sheet)
+}
+
+pub fn to_json(sheet: Sheet) -> Text { json.pretty(json.encode(sheet)) + "\n" }
+
+pub fn SheetFile.save(edit self, sheet: Sheet) {
+  contents = to_json(sheet).into_bytes()
+  @ours.push_unique(contents)
+  io.update(@path, wait: max_wait, found => {
+    if found is some(bytes) and not @ours.any(known => known == bytes) { fail ChangedElsewhere {} }
+    copy contents
+  })
+
+  @ours = [contents]
+}
