@@ -15,8 +15,7 @@ pub data Dimension {
   nominal: Length,
   tolerance: Tolerance,
   offers: List<Offer> = [],
-}
-  where from.key != to.key, "a dimension needs two different surfaces"
+} where from.key != to.key, "a dimension needs two different surfaces"
 
 pub fn Dimension.smallest(self) -> Mm { @nominal + @tolerance.lower }
 pub fn Dimension.largest(self) -> Mm { @nominal + @tolerance.upper }

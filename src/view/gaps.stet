@@ -1,0 +1,45 @@
+// The page of gaps.
+import extra/term_ui as ui
+import extra/tui { Style }
+import ../analysis { Analysis }
+import ../app { App }
+import ../estimate
+import ./look
+
+const columns = [
+  ui.TableColumn { title: "Gap" },
+  ui.TableColumn { title: "Needs", width: :fit },
+  ui.TableColumn { title: "Worst case", width: :fit },
+  ui.TableColumn { title: "Verdict", width: :fit },
+  ui.TableColumn { title: "Est. misses", width: :fit },
+]
+
+pub fn show(edit app: App) {
+  count = app.sheet().gaps.size
+  ui.panel("Gaps, in mm", () => {
+    app.selected_gap = ui.table_list("gaps", columns, count, app.selected_gap, (row, column) => {
+      (text, style) = cell(app.analysis.value, row, column)
+      ui.label(text + " ", style: style)
+    })
+  })
+}
+
+fn cell(analysis: Analysis, row: Size, column: Size) -> (Text, Style) {
+  gap = analysis.sheet.gaps[row]
+  if column == 0 { return (gap.name.spelling, look.plain) }
+  if column == 1 {
+    return (look.need_text(gap.need, analysis.places), look.plain)
+  }
+
+  figures = analysis.figures(row) else {
+    flag = if analysis.findings[row] is :missing { "NO CHAIN" } else { "CHAINS COMPETE" }
+    return (if column == 3 { flag } else { "" }, look.flagged)
+  }
+
+  verdict = figures.limits.verdict(gap.need)
+  match column {
+    2 => (look.limits_text(figures.limits, analysis.places), look.plain)
+    3 => (verdict.label, look.verdict_style(verdict))
+    else => (estimate.share_text(figures.estimate.share_missing(gap.need)), look.estimated)
+  }
+}
