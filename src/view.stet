@@ -5,7 +5,7 @@ import ./view/gaps
 
 // This runs again after every key, so the state may only change inside a handler.
 pub fn show(edit app: App) {
-  gaps.show(edit app)
+  ui.with_size((_, rows) => gaps.show(edit app, rows))
   if ui.is_pressed(:char('q'), help: "quit") { ui.quit() }
   ui.key_help()
 }

@@ -1,6 +1,8 @@
 // A Session runs the view with no terminal.
 import ./samples { steam_valve }
 
+const down = "\x1b[B"
+
 // Types the keys, and returns the screen's rows with each run of spaces made into one.
 fn type_into(edit app: App, keys: Str, size: (Int, Int) = (80, 24)) -> Text {
   var session = ui.Session.new(size)
@@ -21,6 +23,20 @@ test "each gap has its worst case and its estimate, or else just a flag" {
   expect screen.contains("O-ring play 0.20 to 0.70 0.34 to 0.60 fits ~0 ppm")
   expect screen.contains("Nut overhang 7.00 or more CHAINS COMPETE │")
   expect screen.contains("Spring room 0.50 or more NO CHAIN │")
+}
+
+test "a gap's chain shows what adds, what subtracts, and each one's share" {
+  screen = valve_after("")
+  expect screen.contains("+ body: seat → body face 32.00 ±0.10 26% ~32%")
+  expect screen.contains("- seal: seal face → stem tip 3.00 ±0.05 13% ~8% bought in")
+  expect valve_after(down).contains("Adding 0.08 to the nominal gap would make it fit")
+}
+
+test "a flagged gap says where to look" {
+  competing = valve_after(down.repeat(3))
+  expect competing.contains("+ nut: bonnet top → nut end") and not competing.contains("Estimate")
+  expect competing.contains("+ nut: nut step → nut end")
+  expect valve_after(down.repeat(4)).contains("Nothing is connected to spring end.")
 }
 
 test "a screen of any size can be drawn" (columns: u8, rows: u8) {

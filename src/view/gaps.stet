@@ -1,9 +1,10 @@
-// The page of gaps.
+// The page of gaps: a table of them all, and the details of the one that's selected.
 import extra/term_ui as ui
 import extra/tui { Style }
 import ../analysis { Analysis }
 import ../app { App }
 import ../estimate
+import ./gap_details
 import ./look
 
 const columns = [
@@ -14,13 +15,18 @@ const columns = [
   ui.TableColumn { title: "Est. misses", width: :fit },
 ]
 
-pub fn show(edit app: App) {
+pub fn show(edit app: App, screen_rows: Size) {
   count = app.sheet().gaps.size
-  ui.panel("Gaps, in mm", () => {
+  ui.panel("Gaps, in mm", height: look.list_height(count, screen_rows), () => {
     app.selected_gap = ui.table_list("gaps", columns, count, app.selected_gap, (row, column) => {
       (text, style) = cell(app.analysis.value, row, column)
       ui.label(text + " ", style: style)
     })
+  })
+
+  gap = app.sheet().gaps.get(app.selected_gap) else return
+  look.details("{gap.name}: {gap.from} → {gap.to}", app.selected_gap, width => {
+    gap_details.lines(app.analysis.value, app.selected_gap, width)
   })
 }
 

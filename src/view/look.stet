@@ -1,10 +1,13 @@
-// The styles and wording that the pages share.
-import extra/tui { Style }
-import ../sheet { Need }
+// The styles, wording and panels that the pages share.
+import unicode
+import extra/term_ui as ui
+import extra/tui { Run, Style }
+import ../sheet { Dimension, Need }
 import ../units { length_text }
 import ../worst_case { Limits, Verdict }
 
 pub const plain = Style {}
+pub const muted = Style { dim: true }
 pub const good = Style { color: :green }
 pub const bad = Style { color: :red, bold: true }
 pub const flagged = Style { color: :yellow, bold: true }
@@ -27,4 +30,39 @@ pub fn need_text(need: Need, places: Size) -> Text {
     (none, some(high)) => "{length_text(high, places)} or less"
     (none, none) => panic("a need has a limit")
   }
+}
+
+pub fn dimension_text(dimension: Dimension) -> Text {
+  "{dimension.part}: {dimension.from} → {dimension.to}"
+}
+
+// One line of a details panel. It wraps if it's too long, so that no digit is cut off.
+pub type Line = List<Run>
+
+pub fn line(take text: Text, style: Style = plain) -> Line { [Run { text, style }] }
+
+// Lines up the cells below a heading, and gives each row the style that `style_of` returns for it.
+pub fn table_lines(
+  heading: [Str],
+  rows: [List<Text>],
+  alignments: [unicode.Align],
+  style_of: fn(Size) -> Style,
+) -> List<Line> {
+  formatted = unicode.format_table([heading.map(title => Text(title))] + rows, alignments).lines()
+  List.filled_by(formatted.size, at => {
+    line(formatted[at], if at == 0 { muted } else { style_of(at - 1) })
+  })
+}
+
+// A panel that scrolls once Tab has given it the focus. It starts at the top for each `subject`.
+pub fn details(title: Str, subject: Size, lines_for_width: fn(Size) -> List<Line>) {
+  ui.component("{subject}", () => ui.panel(title, () => ui.with_size((columns, _) => {
+    lines = lines_for_width(columns)
+    ui.scroll_list("details", lines.size, at => ui.styled_text(lines[at]))
+  })))
+}
+
+// The height of a panel with a table of this many rows, which leaves room for the details below it.
+pub fn list_height(count: Size, screen_rows: Size) -> ui.Length {
+  :fixed(min(count + 3, max(screen_rows * 2 / 5, 4)))
 }
