@@ -2,8 +2,15 @@
 import ./analysis { Analysis }
 import ./sheet { Sheet }
 
+pub type Page = gaps | dimensions
+
 // The state is copied for each key, so whatever is large is frozen.
-pub data App { analysis: Frozen<Analysis>, selected_gap: Size = 0 }
+pub data App {
+  analysis: Frozen<Analysis>,
+  page: Page = :gaps,
+  selected_gap: Size = 0,
+  selected_dimension: Size = 0,
+}
 
 pub fn App.new(take sheet: Sheet) -> App { App { analysis: Frozen.of(Analysis.new(sheet)) } }
 

@@ -1,11 +1,40 @@
 // What's around every page, and the keys that work on all of them.
 import extra/term_ui as ui
-import ./app { App }
+import ./app { App, Page }
+import ./sheet { Sheet }
+import ./tighten
+import ./view/dimensions
 import ./view/gaps
+import ./view/look
 
 // This runs again after every key, so the state may only change inside a handler.
 pub fn show(edit app: App) {
-  ui.with_size((_, rows) => gaps.show(edit app, rows))
+  header(edit app)
+  ui.component(app.page.name, () => match app.page {
+    :gaps => ui.with_size((_, rows) => gaps.show(edit app, rows))
+    :dimensions => dimensions.show(edit app)
+  })
+
   if ui.is_pressed(:char('q'), help: "quit") { ui.quit() }
   ui.key_help()
+}
+
+fn header(edit app: App) {
+  ui.row(() => {
+    var tab: Size = Int(app.page)
+    ui.tabs("pages", ["1 Gaps", "2 Dimensions"], edit tab, takes_focus: false)
+    app.page = Page.all[tab]
+    ui.spacer()
+    budget_label(app.sheet())
+  })
+
+  if ui.is_pressed(:char('1')) { app.page = :gaps }
+  if ui.is_pressed(:char('2')) { app.page = :dimensions }
+}
+
+fn budget_label(sheet: Sheet) {
+  spent = sheet.spent()
+  limit = if sheet.budget is some(budget) { " of {budget}" } else { ", no budget" }
+  style = if tighten.is_within_budget(sheet, spent) { look.plain } else { look.bad }
+  ui.label("Finer machining: {spent}{limit} ", style: style)
 }

@@ -39,7 +39,16 @@ test "a flagged gap says where to look" {
   expect valve_after(down.repeat(4)).contains("Nothing is connected to spring end.")
 }
 
+test "a dimension shows its limits, its prices and the gaps that it's in" {
+  screen = valve_after("2" + down.repeat(2))
+  expect screen.contains("stem groove start groove end 2.20 +0.10/0 1 price")
+  expect screen.contains("gasket body face bonnet face 1.50 ±0.05 bought in")
+  expect screen.contains("Limits 5.92 to 6.08")
+  expect screen.contains("Prices ±0.04 for 0.90, ±0.02 for 2.40")
+  expect screen.contains("Subtracts from Seat lift, Knob clearance")
+}
+
 test "a screen of any size can be drawn" (columns: u8, rows: u8) {
   var app = App.new(steam_valve())
-  _ = type_into(edit app, "", (Int(columns), Int(rows)))
+  _ = type_into(edit app, each("", "2"), (Int(columns), Int(rows)))
 }

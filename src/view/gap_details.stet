@@ -23,11 +23,12 @@ pub fn lines(analysis: Analysis, index: Size, width: Size) -> List<Line> {
     ]
     :competing(links, rival) => [
       line("Two chains compete, so the gap's limits aren't defined.", look.flagged),
-      line("Remove a dimension that's in just one of them. Those are marked with *."),
-      line("One chain:", look.muted),
+      line("Remove one of these dimensions, so that only one chain is left."),
+      line(""),
+      line("Where they differ, one goes by", look.muted),
     ]
       + rival_lines(analysis, links, rival)
-      + [line("Another:", look.muted)]
+      + [line("and the other by", look.muted)]
       + rival_lines(analysis, rival, links)
   }
 }
@@ -96,10 +97,7 @@ fn percent(part: F64, whole: F64) -> Text {
 
 fn rival_lines(analysis: Analysis, links: [Link], other: [Link]) -> List<Line> {
   shared = Set.of(other.map(link => link.index))
-  links.map(link => {
-    text = link_text(analysis, link)
-    if shared.has(link.index) { line("  {text}") } else { line("* {text}", look.flagged) }
-  })
+  links.filter(link => not shared.has(link.index)).map(link => line(link_text(analysis, link)))
 }
 
 fn connections(analysis: Analysis, surface: Name) -> Line {
