@@ -4,14 +4,71 @@ import ./sheet { Sheet }
 
 pub type Page = gaps | dimensions
 
+// What a change did, and the sheet as it was before.
+data Past { description: Text, sheet: Frozen<Sheet> }
+
 // The state is copied for each key, so whatever is large is frozen.
-pub data App {
-  analysis: Frozen<Analysis>,
-  page: Page = :gaps,
-  selected_gap: Size = 0,
-  selected_dimension: Size = 0,
+pub type App {
+  pub readonly analysis: Frozen<Analysis>,
+  // This rises whenever the sheet changes.
+  pub readonly revision: Size = 0,
+  history: Frozen<List<Past>> = Frozen.of(List<Past>()),
+  pub page: Page = :gaps,
+  pub selected_gap: Size = 0,
+  pub selected_dimension: Size = 0,
+  // This is shown until the next key.
+  pub notice: Text = "",
+  // This is shown until a save succeeds.
+  pub save_problem: Text? = none,
 }
 
 pub fn App.new(take sheet: Sheet) -> App { App { analysis: Frozen.of(Analysis.new(sheet)) } }
 
 pub fn App.sheet(self) -> read Sheet { @analysis.sheet }
+
+fn App.show_sheet(edit self, take sheet: Sheet) {
+  @selected_gap = min(@selected_gap, max(sheet.gaps.size - 1, 0))
+  @selected_dimension = min(@selected_dimension, max(sheet.dimensions.size - 1, 0))
+  @analysis = Frozen.of(Analysis.new(sheet))
+  @revision += 1
+}
+
+// Every change goes through here, so that it can be undone.
+fn App.change_to(edit self, take sheet: Sheet, description: Str) {
+  if sheet == @sheet() { return }
+
+  past = Past { description, sheet: Frozen.of(@sheet()) }
+  @history.edit_value(history => history.push(past))
+  @show_sheet(sheet)
+  @notice = "{description}. Press u to undo."
+}
+
+pub fn App.undo(edit self) {
+  past = @history.edit_value(history => history.pop()) else {
+    @notice = "There's nothing to undo."
+    return
+  }
+
+  @show_sheet(past.sheet.value)
+  @notice = "Undone: {past.description}."
+}
+
+pub fn App.delete_gap(edit self) {
+  var sheet = copy @sheet()
+  gap = sheet.gaps.remove(@selected_gap)
+  @change_to(sheet, "Deleted {gap.name}")
+}
+
+pub fn App.delete_dimension(edit self) {
+  var sheet = copy @sheet()
+  dimension = sheet.dimensions.remove(@selected_dimension)
+  @change_to(sheet, "Deleted a dimension of {dimension.part}")
+}
+
+pub fn App.toggle_bought_in(edit self) {
+  var sheet = copy @sheet()
+  part = @sheet().dimensions[@selected_dimension].part
+  sheet.toggle_bought_in(part)
+  source = if sheet.is_bought_in(part) { "bought in" } else { "made here" }
+  @change_to(sheet, "Marked {part} as {source}")
+}

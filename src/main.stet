@@ -1,13 +1,14 @@
 // partsfit FILE
 //
-// Opens the sheet in FILE on the terminal.
+// Opens the sheet in FILE on the terminal, and saves it after each change.
 import cli
 import io
 import screen_io { ScreenIo }
+import system
 import terminal
 import extra/term_ui as ui
 import ./app { App }
-import ./sheet_file
+import ./sheet_file { SheetFile }
 import ./view
 
 // Finds the chain of dimensions behind each gap in an assembly, and says which tolerance is worth
@@ -19,13 +20,35 @@ Options is cli.Cli { file as "FILE" }
 // How long the program has to finish after a signal such as SIGTERM.
 const time_to_stop = 5s
 
+const save_retry_interval = 5s
+
+type State { app: App, file: SheetFile, saved_revision: Size = 0 }
+
+fn State.save(edit self) {
+  if @saved_revision == @app.revision { return }
+  @file.save(@app.sheet()) catch e {
+    @app.save_problem = "{e}"
+    return
+  }
+
+  @saved_revision = @app.revision
+  @app.save_problem = none
+}
+
+fn autosave(edit state: State) {
+  if ui.has_changed("revision", "{state.app.revision}") { state.save() }
+  if state.app.save_problem is not none and ui.every("retry", save_retry_interval) { state.save() }
+}
+
 // Takes over the terminal, runs the view until it ends, and then puts the terminal back.
-fn run_on_screen(edit app: App) -> ui.Ending {
-  // No key here uses Alt, so a key that quickly follows Esc counts by itself.
-  options = ui.Options { uses_alt: false }
+fn run_on_screen(edit state: State) -> ui.Ending {
+  // Without Alt, a key that quickly follows Esc counts by itself. Without the mouse, the terminal
+  // lets figures be selected and copied.
+  options = ui.Options { uses_alt: false, uses_mouse: false }
   (ending, received) = terminal.full_screen(time_to_stop, screen => with ScreenIo = screen.io() {
-    ui.run(edit app, options, (edit draft, edit provider) => with ui.View = edit provider {
-      view.show(edit draft)
+    ui.run(edit state, options, (edit draft, edit provider) => with ui.View = edit provider {
+      view.show(edit draft.app)
+      autosave(edit draft)
     })
   })
 
@@ -34,15 +57,22 @@ fn run_on_screen(edit app: App) -> ui.Ending {
   ending
 }
 
-fn main() -> u8 {
+pub fn main() -> u8 {
   options = cli.read<Options>("partsfit") catch e { return cli.report(e) }
-  (_, sheet) = sheet_file.open(options.file.path()) catch e {
+  (file, sheet) = sheet_file.open(options.file.path()) catch e {
     return io.report(1, "partsfit: can't read the sheet: {e}")
   }
 
-  var app = App.new(sheet)
-  ending = run_on_screen(edit app) catch e {
+  var state = State { app: App.new(sheet), file }
+  ending = run_on_screen(edit state) catch e {
     return io.report(1, "partsfit: can't use the terminal: {e}")
+  }
+
+  state.save()
+  if state.app.save_problem is some(problem) {
+    Console.print(sheet_file.to_json(state.app.sheet()))
+    reason = system.unquoted_line(problem)
+    return io.report(1, "partsfit: can't save the sheet, so it's printed above: {reason}")
   }
 
   match ending {

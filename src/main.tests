@@ -45,3 +45,22 @@ test "a file that isn't a sheet is left alone" {
   expect main() == 1 and Fs.files["valve.json"] == "shopping list"
   expect Log.lines.any(line => line.contains("can't read the sheet"))
 }
+
+fn saved_gap_count() -> Size { sheet_file.open("valve.json").1.gaps.size }
+
+test "a change that's typed just before quitting is saved" {
+  run_as_written()
+  Fs.files["valve.json"] = copy steam_valve_json
+  Stdin.after(1s, "ddq")
+  expect main() == 0 and saved_gap_count() == 3
+}
+
+test "a sheet that can't be saved says so, and is printed at the end" {
+  run_as_written()
+  Fs.files["valve.json"] = copy steam_valve_json
+  Fs.free_bytes = 0
+  Stdin.after(1s, "d")
+  Stdin.after(2s, "q")
+  expect main() == 1 and Fs.files["valve.json"] == steam_valve_json
+  expect Stdout.out.contains("NOT SAVED") and Stdout.out.contains(`"name": "Knob clearance"`)
+}

@@ -9,14 +9,22 @@ import ./view/look
 
 // This runs again after every key, so the state may only change inside a handler.
 pub fn show(edit app: App) {
+  ui.intercept_keys(_ => {
+    app.notice.clear()
+    false
+  })
+
   header(edit app)
   ui.component(app.page.name, () => match app.page {
     :gaps => ui.with_size((_, rows) => gaps.show(edit app, rows))
     :dimensions => dimensions.show(edit app)
   })
 
+  if ui.is_pressed(:char('u'), help: "undo") { app.undo() }
   if ui.is_pressed(:char('q'), help: "quit") { ui.quit() }
-  ui.key_help()
+
+  if app.save_problem is some(problem) { ui.text("NOT SAVED: {problem}", style: look.bad) }
+  if app.notice.is_empty() { ui.key_help() } else { ui.label(app.notice) }
 }
 
 fn header(edit app: App) {

@@ -48,6 +48,25 @@ test "a dimension shows its limits, its prices and the gaps that it's in" {
   expect screen.contains("Subtracts from Seat lift, Knob clearance")
 }
 
+test "deleting a dimension can mend one chain or break another" {
+  expect valve_after("2{down.repeat(12)}d1").contains("Nut overhang 7.00 or more 7.22 to 8.18 fits")
+  expect valve_after("2d1").contains("Seat lift 1.25 to 1.80 NO CHAIN")
+}
+
+test "b marks all of a part as bought in" {
+  screen = valve_after("2{down.repeat(2)}b")
+  expect screen.contains("bonnet bonnet face bonnet top 12.00 ±0.10 bought in")
+  expect screen.contains("Marked bonnet as bought in. Press u to undo.")
+}
+
+test "every change can be undone" {
+  var app = App.new(steam_valve())
+  _ = type_into(edit app, "d".repeat(6) + "2b" + "d".repeat(14))
+  expect app.sheet().gaps.is_empty() and app.sheet().dimensions.is_empty()
+  expect type_into(edit app, "u".repeat(20)).contains("There's nothing to undo.")
+  expect app.sheet() == steam_valve()
+}
+
 test "a screen of any size can be drawn" (columns: u8, rows: u8) {
   var app = App.new(steam_valve())
   _ = type_into(edit app, each("", "2"), (Int(columns), Int(rows)))

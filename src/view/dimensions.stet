@@ -16,7 +16,7 @@ const columns = [
   ui.TableColumn { title: "", width: :fixed(10) },
 ]
 
-const details_rows = 7
+const details_rows = 6
 
 pub fn show(edit app: App) {
   count = app.sheet().dimensions.size
@@ -39,6 +39,9 @@ pub fn show(edit app: App) {
       detail_lines(app.analysis.value, app.selected_dimension)
     })
   })
+
+  if ui.is_pressed(:char('d'), help: "delete") { app.delete_dimension() }
+  if ui.is_pressed(:char('b'), help: "bought in") { app.toggle_bought_in() }
 }
 
 fn cell(analysis: Analysis, row: Size, column: Size) -> Text {

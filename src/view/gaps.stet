@@ -28,6 +28,8 @@ pub fn show(edit app: App, screen_rows: Size) {
   look.details("{gap.name}: {gap.from} → {gap.to}", app.selected_gap, width => {
     gap_details.lines(app.analysis.value, app.selected_gap, width)
   })
+
+  if ui.is_pressed(:char('d'), help: "delete") { app.delete_gap() }
 }
 
 fn cell(analysis: Analysis, row: Size, column: Size) -> (Text, Style) {

@@ -1,0 +1,65 @@
+// These tests run the whole program on a simulated machine, whose disk and power can fail.
+import json
+import extra/tui
+import server/scenarios { HostProcess, becomes_true, start_command, wait }
+import ./main as program
+import ./samples { steam_valve_json }
+import ./sheet { Sheet }
+
+fn screen(app: HostProcess) -> Text {
+  var pane = tui.Pane.new(80, 24, 0)
+  _ = pane.push(app.terminal_output().bytes)
+  pane.frame(0).text()
+}
+
+// Types the keys, and waits for the screen to show the text.
+fn press(app: HostProcess, keys: Str, expected: Str) {
+  app.type_text(keys)
+  expect becomes_true(1s, () => screen(app).contains(expected))
+}
+
+fn start_on_valve() -> HostProcess {
+  app = start_command("valve.json", has_terminal: true)
+  press(app, "", "Seat lift")
+  app
+}
+
+fn gaps_on_disk() -> Size {
+  contents = scenarios.read_file_bytes("valve.json") else panic("the file is gone")
+  json.decode<Sheet>(contents).gaps.size
+}
+
+test "a change that's on the screen survives a power cut" with scenarios {
+  scenarios.run(program.main, autostart: false, () => {
+    scenarios.write_file("valve.json", steam_valve_json)
+    press(start_on_valve(), "d", "Deleted Seat lift")
+    scenarios.power_loss()
+    expect gaps_on_disk() == 4
+  })
+}
+
+test "a save that failed is tried again" with scenarios {
+  scenarios.run(program.main, autostart: false, () => {
+    scenarios.write_file("valve.json", steam_valve_json)
+    app = start_on_valve()
+    scenarios.set_disk_fault(:full)
+    press(app, "d", "NOT SAVED")
+    scenarios.set_disk_fault(:ok)
+    wait(6s)
+    expect gaps_on_disk() == 4 and not screen(app).contains("NOT SAVED")
+    app.type_text("q")
+    expect app.wait_for_exit(1s) == 0
+  })
+}
+
+test "a second copy doesn't overwrite the first one's work" with scenarios {
+  scenarios.run(program.main, autostart: false, () => {
+    scenarios.write_file("valve.json", steam_valve_json)
+    (first, second) = (start_on_valve(), start_on_valve())
+    first.type_text("ddq")
+    expect first.wait_for_exit(1s) == 0
+    press(second, "d", "NOT SAVED: something else has changed the file")
+    second.type_text("q")
+    expect second.wait_for_exit(1s) == 1 and gaps_on_disk() == 3
+  })
+}
