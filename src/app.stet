@@ -1,5 +1,6 @@
 // The state of the interface, and what the user can do to it. There are no ports here.
 import ./analysis { Analysis }
+import ./form { Form, Subject }
 import ./sheet { Sheet }
 
 pub type Page = gaps | dimensions
@@ -16,6 +17,7 @@ pub type App {
   pub page: Page = :gaps,
   pub selected_gap: Size = 0,
   pub selected_dimension: Size = 0,
+  pub form: Form? = none,
   // This is shown until the next key.
   pub notice: Text = "",
   // This is shown until a save succeeds.
@@ -71,4 +73,32 @@ pub fn App.toggle_bought_in(edit self) {
   sheet.toggle_bought_in(part)
   source = if sheet.is_bought_in(part) { "bought in" } else { "made here" }
   @change_to(sheet, "Marked {part} as {source}")
+}
+
+pub fn App.open_form(edit self, subject: Subject) { @form = Form.new(@sheet(), subject) }
+
+// The form stays open if something in it is wrong.
+pub fn App.submit_form(edit self) {
+  edit open = @form else return
+  sheet = open.applied_to(@analysis.sheet) catch problem {
+    open.problem = problem
+    return
+  }
+
+  description = match open.subject {
+    :dimension(some(_)) => "Changed a dimension"
+    :dimension(none) => {
+      @selected_dimension = @analysis.sheet.dimensions.size
+      "Added a dimension"
+    }
+    :gap(some(_)) => "Changed a gap"
+    :gap(none) => {
+      @selected_gap = @analysis.sheet.gaps.size
+      "Added a gap"
+    }
+    :budget => "Changed the budget"
+  }
+
+  @form = none
+  @change_to(sheet, description)
 }

@@ -4,6 +4,7 @@ import ./app { App, Page }
 import ./sheet { Sheet }
 import ./tighten
 import ./view/dimensions
+import ./view/editor
 import ./view/gaps
 import ./view/look
 
@@ -20,11 +21,13 @@ pub fn show(edit app: App) {
     :dimensions => dimensions.show(edit app)
   })
 
+  if ui.is_pressed(:char('m'), help: "budget") { app.open_form(:budget) }
   if ui.is_pressed(:char('u'), help: "undo") { app.undo() }
   if ui.is_pressed(:char('q'), help: "quit") { ui.quit() }
 
   if app.save_problem is some(problem) { ui.text("NOT SAVED: {problem}", style: look.bad) }
   if app.notice.is_empty() { ui.key_help() } else { ui.label(app.notice) }
+  editor.show(edit app)
 }
 
 fn header(edit app: App) {

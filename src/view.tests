@@ -1,6 +1,8 @@
 // A Session runs the view with no terminal.
 import ./samples { steam_valve }
 
+const clear = "\x15"
+const escape = "\x1b"
 const down = "\x1b[B"
 
 // Types the keys, and returns the screen's rows with each run of spaces made into one.
@@ -67,7 +69,40 @@ test "every change can be undone" {
   expect app.sheet() == steam_valve()
 }
 
+test "an assembly is entered from nothing, and shown to its smallest unit" {
+  var app = App.new(Sheet {})
+  expect type_into(edit app, "").contains("There are no gaps yet.")
+  _ = type_into(edit app, "2abody\tfloor\tlid\t30\t+0.1/0\rastem\tFloor\ttip\t29.9\t0.0125\r")
+  expect app.selected_dimension == 1
+  expect type_into(edit app, "1aplay\ttip\tlid\t0.1\r")
+    .contains("play 0.1000 or more 0.0875 to 0.2125 can be tight")
+}
+
+test "a mistake keeps the form open, with the cursor in that field" {
+  wrong = "2e{down.repeat(3)}x{down}\r"
+  expect valve_after(wrong).contains("Type millimeters")
+  expect not valve_after("{wrong}{clear}").contains("Type millimeters")
+  expect valve_after("{wrong}{clear}32.1\r1").contains("Seat lift 1.25 to 1.80 1.22 to 1.98")
+}
+
+test "letters in a form aren't shortcuts, and Esc discards them" {
+  var app = App.new(steam_valve())
+  expect not type_into(edit app, "\rqdu2{escape}").contains("Edit gap")
+  expect app.revision == 0 and app.page is :gaps
+}
+
+test "a form points out new names, and those that are like them" {
+  screen = valve_after("2aSeal\tgroove")
+  expect screen.contains("Part Seal bought in") and screen.contains("From groove new surface")
+  expect screen.contains("In use: groove start, groove end")
+}
+
+test "the budget can be changed or lifted" {
+  expect valve_after("m{clear}7.5\r").contains("Finer machining: 0.00 of 7.50")
+  expect valve_after("m{clear}\r").contains("Finer machining: 0.00, no budget")
+}
+
 test "a screen of any size can be drawn" (columns: u8, rows: u8) {
   var app = App.new(steam_valve())
-  _ = type_into(edit app, each("", "2"), (Int(columns), Int(rows)))
+  _ = type_into(edit app, each("", "2", "2e"), (Int(columns), Int(rows)))
 }

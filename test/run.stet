@@ -28,7 +28,9 @@ fn main() {
   :started(child) = exec.start("{program} valve.json", options) else panic("it didn't start")
   terminal = Exec.stream(child, :input) else panic("it has no terminal")
   var screen = tui.Pane.new(80, 24, 0)
-  wait_for(terminal, edit screen, "Worst case")
+  wait_for(terminal, edit screen, "There are no gaps yet")
+  terminal.add("2abody\tfloor\tlid\t30\t0.1\r1adepth\tfloor\tlid\t29\r".bytes)
+  wait_for(terminal, edit screen, "29.90 to 30.10")
   terminal.add("q".bytes)
 
   // Read to the end, since it can't end while the terminal's buffer is full.

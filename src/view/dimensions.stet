@@ -18,8 +18,17 @@ const columns = [
 
 const details_rows = 6
 
+const welcome = """
+  There are no dimensions yet. Press a to add one.
+
+  Picture the assembly along one axis. A dimension goes from a surface on the left to one on the right. Where two parts touch, give both surfaces the same name.
+  """
+
 pub fn show(edit app: App) {
+  if ui.is_pressed(:char('a'), help: "add") { app.open_form(:dimension(none)) }
   count = app.sheet().dimensions.size
+  if count == 0 { return look.empty_page("Dimensions", welcome) }
+
   ui.panel("Dimensions, in mm", () => {
     selected = app.selected_dimension
     app.selected_dimension = ui.table_list(
@@ -40,6 +49,7 @@ pub fn show(edit app: App) {
     })
   })
 
+  if look.is_edit_pressed() { app.open_form(:dimension(app.selected_dimension)) }
   if ui.is_pressed(:char('d'), help: "delete") { app.delete_dimension() }
   if ui.is_pressed(:char('b'), help: "bought in") { app.toggle_bought_in() }
 }

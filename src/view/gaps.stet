@@ -15,8 +15,17 @@ const columns = [
   ui.TableColumn { title: "Est. misses", width: :fit },
 ]
 
+const welcome = """
+  There are no gaps yet. A gap is the room that the assembly needs between two surfaces.
+
+  Press 2 to enter the parts' dimensions, or a to add a gap.
+  """
+
 pub fn show(edit app: App, screen_rows: Size) {
+  if ui.is_pressed(:char('a'), help: "add") { app.open_form(:gap(none)) }
   count = app.sheet().gaps.size
+  if count == 0 { return look.empty_page("Gaps", welcome) }
+
   ui.panel("Gaps, in mm", height: look.list_height(count, screen_rows), () => {
     app.selected_gap = ui.table_list("gaps", columns, count, app.selected_gap, (row, column) => {
       (text, style) = cell(app.analysis.value, row, column)
@@ -29,6 +38,7 @@ pub fn show(edit app: App, screen_rows: Size) {
     gap_details.lines(app.analysis.value, app.selected_gap, width)
   })
 
+  if look.is_edit_pressed() { app.open_form(:gap(app.selected_gap)) }
   if ui.is_pressed(:char('d'), help: "delete") { app.delete_gap() }
 }
 

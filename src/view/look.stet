@@ -66,3 +66,11 @@ pub fn details(title: Str, subject: Size, lines_for_width: fn(Size) -> List<Line
 pub fn list_height(count: Size, screen_rows: Size) -> ui.Length {
   :fixed(min(count + 3, max(screen_rows * 2 / 5, 4)))
 }
+
+pub fn empty_page(title: Str, message: Str) {
+  ui.panel(title, height: :fill, padding: (2, 1), () => ui.text(message))
+}
+
+pub fn is_edit_pressed() -> Bool {
+  ui.is_pressed(:char('e'), help: "edit") or ui.is_pressed(:enter)
+}
