@@ -2,11 +2,16 @@
 import ./analysis { Analysis }
 import ./form { Form, Subject }
 import ./sheet { Sheet }
+import ./suggest { Advice }
+import ./tighten
+import ./worst_case
 
 pub type Page = gaps | dimensions
 
 // What a change did, and the sheet as it was before.
 data Past { description: Text, sheet: Frozen<Sheet> }
+
+pub data Advising { gap: Size, advice: Frozen<Advice> }
 
 // The state is copied for each key, so whatever is large is frozen.
 pub type App {
@@ -14,9 +19,12 @@ pub type App {
   // This rises whenever the sheet changes.
   pub readonly revision: Size = 0,
   history: Frozen<List<Past>> = Frozen.of(List<Past>()),
+  // This is dropped whenever the sheet changes, since it would be out of date.
+  pub readonly advising: Advising? = none,
   pub page: Page = :gaps,
   pub selected_gap: Size = 0,
   pub selected_dimension: Size = 0,
+  pub selected_suggestion: Size = 0,
   pub form: Form? = none,
   // This is shown until the next key.
   pub notice: Text = "",
@@ -32,6 +40,7 @@ fn App.show_sheet(edit self, take sheet: Sheet) {
   @selected_gap = min(@selected_gap, max(sheet.gaps.size - 1, 0))
   @selected_dimension = min(@selected_dimension, max(sheet.dimensions.size - 1, 0))
   @analysis = Frozen.of(Analysis.new(sheet))
+  @advising = none
   @revision += 1
 }
 
@@ -99,6 +108,39 @@ pub fn App.submit_form(edit self) {
     :budget => "Changed the budget"
   }
 
+  // A new budget leaves the suggestions open, to show what it buys.
+  keeps_suggestions = open.subject is :budget and @advising is not none
   @form = none
   @change_to(sheet, description)
+  if keeps_suggestions { @open_suggestions() }
+}
+
+pub fn App.open_suggestions(edit self) {
+  gap = @sheet().gaps[@selected_gap]
+  :one(links) = @analysis.findings[@selected_gap] else {
+    @notice = "{gap.name} is flagged. It needs exactly one chain first."
+    return
+  }
+
+  if worst_case.limits(@sheet().dimensions, links).verdict(gap.need) is :fits {
+    @notice = "{gap.name} already fits in the worst case."
+    return
+  }
+
+  advice = suggest.advise(@sheet(), links, gap.need)
+  @advising = Advising { gap: @selected_gap, advice: Frozen.of(advice) }
+  @selected_suggestion = 0
+}
+
+pub fn App.close_suggestions(edit self) { @advising = none }
+
+pub fn App.accept_suggestion(edit self) {
+  open = @advising else return
+  suggestion = open.advice.suggestions[@selected_suggestion]
+  sheet = tighten.apply(@sheet(), suggestion.changes) catch _ {
+    panic("a suggestion can be applied")
+  }
+
+  count = suggestion.changes.size.with_noun("tolerance", "tolerances")
+  @change_to(sheet, "Tightened {count} for {suggestion.cost}")
 }

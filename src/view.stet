@@ -7,6 +7,7 @@ import ./view/dimensions
 import ./view/editor
 import ./view/gaps
 import ./view/look
+import ./view/suggestions
 
 // This runs again after every key, so the state may only change inside a handler.
 pub fn show(edit app: App) {
@@ -17,6 +18,7 @@ pub fn show(edit app: App) {
 
   header(edit app)
   ui.component(app.page.name, () => match app.page {
+    :gaps if app.advising is not none => ui.with_size((_, rows) => suggestions.show(edit app, rows))
     :gaps => ui.with_size((_, rows) => gaps.show(edit app, rows))
     :dimensions => dimensions.show(edit app)
   })

@@ -102,7 +102,58 @@ test "the budget can be changed or lifted" {
   expect valve_after("m{clear}\r").contains("Finer machining: 0.00, no budget")
 }
 
+test "a suggestion shows its changes, and its effect on each gap that shares the parts" {
+  screen = valve_after("s")
+  expect screen.contains("Cheapest way to fit: 3 changes 2.70 fits")
+  expect screen.contains("bonnet: stop → bonnet face ±0.08 ±0.04 0.90")
+  expect screen.contains("Seat lift now 1.12 to 1.88 tight or loose")
+  expect screen.contains("after 1.26 to 1.74 fits")
+  expect screen.contains("Knob clearance now 0.02 to 0.58 can be tight")
+  expect screen.contains("after 0.06 to 0.54 can be tight")
+  expect screen.contains("O-ring play same 0.34 to 0.60 fits")
+  expect screen.contains("Flagged, so the effect is unknown: Nut overhang, Spring room")
+}
+
+test "accepting a suggestion does what it showed, and Esc does nothing" {
+  screen = valve_after("s\r")
+  expect screen.contains("Seat lift 1.25 to 1.80 1.26 to 1.74 fits")
+  expect screen.contains("Knob clearance 0.10 or more 0.06 to 0.54 can be tight")
+  expect screen.contains("Finer machining: 2.70 of 5.00")
+  expect valve_after("s{escape}") == valve_after("")
+}
+
+test "suggestions follow the budget" {
+  expect valve_after("sm{clear}2\r").contains("Making it fit costs 2.70, which is more than")
+  expect valve_after("sm{clear}2\r").contains("Closest that you can afford: 2 changes 1.80")
+  expect valve_after("sm{clear}0\r").contains("There's nothing to suggest.")
+}
+
+test "a suggestion is withdrawn when its part is marked as bought in" {
+  var app = App.new(steam_valve())
+  _ = type_into(edit app, "s2b1\r{escape}")
+  expect app.sheet().dimensions == steam_valve().dimensions
+  _ = type_into(edit app, "s\r")
+  expect app.sheet().dimensions[0] == steam_valve().dimensions[0] and app.sheet().spent() == 4.30
+}
+
+test "it says why a gap needs no suggestions, or can have none" {
+  expect valve_after("{down.repeat(2)}s").contains("O-ring play already fits")
+  expect valve_after("{down.repeat(3)}s").contains("Nut overhang is flagged")
+}
+
+test "no keys cause a panic, and undoing them all restores the sheet" (choices: List<u8>) {
+  var app = App.new(steam_valve()), session = ui.Session.new((80, 24))
+  for choice in choices.first_items(40) {
+    _ = session.render((edit provider) => with ui.View = edit provider { show(edit app) })
+    events = session.active_events()
+    session.send_event(events[choice % events.size])
+  }
+
+  for _ in 0..40 { app.undo() }
+  expect app.sheet() == steam_valve()
+}
+
 test "a screen of any size can be drawn" (columns: u8, rows: u8) {
   var app = App.new(steam_valve())
-  _ = type_into(edit app, each("", "2", "2e"), (Int(columns), Int(rows)))
+  _ = type_into(edit app, each("", "2", "2e", "s"), (Int(columns), Int(rows)))
 }

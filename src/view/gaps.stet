@@ -40,6 +40,7 @@ pub fn show(edit app: App, screen_rows: Size) {
 
   if look.is_edit_pressed() { app.open_form(:gap(app.selected_gap)) }
   if ui.is_pressed(:char('d'), help: "delete") { app.delete_gap() }
+  if ui.is_pressed(:char('s'), help: "suggest") { app.open_suggestions() }
 }
 
 fn cell(analysis: Analysis, row: Size, column: Size) -> (Text, Style) {

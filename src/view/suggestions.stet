@@ -1,0 +1,134 @@
+// The suggestions for one gap, and what the selected one would do to the others.
+import unicode
+import extra/term_ui as ui
+import extra/tui
+import ../analysis { Analysis, Figures }
+import ../app { App }
+import ../estimate
+import ../sheet { Need }
+import ../suggest { Advice, Suggestion }
+import ../tighten { Change }
+import ../units { length_text }
+import ./look { Line, line }
+
+const columns = [
+  ui.TableColumn { title: "Change" },
+  ui.TableColumn { title: "Cost", width: :fit, align: :right },
+  ui.TableColumn { title: " Worst case", width: :fit },
+]
+
+pub fn show(edit app: App, screen_rows: Size) {
+  advising = app.advising else return
+  (analysis, advice) = (app.analysis, advising.advice)
+  title = "Suggestions for {app.sheet().gaps[advising.gap].name}"
+  remarks = remarks_on(advice.value).join(" ")
+  if ui.is_pressed(:escape, help: "back") { return app.close_suggestions() }
+
+  count = advice.suggestions.size
+  if count == 0 {
+    return look.empty_page(title, "There's nothing to suggest. {remarks}")
+  }
+
+  if not remarks.is_empty() { ui.text(remarks, style: look.flagged) }
+  ui.panel(title, height: look.list_height(count, screen_rows - screen_rows / 6), () => {
+    selected = app.selected_suggestion
+    app.selected_suggestion = ui.table_list("changes", columns, count, selected, (row, column) => {
+      text = cell(analysis.value, advice.suggestions[row], column)
+      ui.label(text, align: columns[column].align)
+    })
+  })
+
+  changes = advice.suggestions[app.selected_suggestion].changes
+  look.details("What it does", app.selected_suggestion, _ => {
+    change_lines(analysis.value, changes) + effect_lines(analysis.value, changes)
+  })
+
+  if ui.is_pressed(:enter, help: "accept") { app.accept_suggestion() }
+}
+
+// Says why there's no cure, if there isn't one.
+fn remarks_on(advice: Advice) -> List<Text> {
+  var remarks = List<Text>()
+  if not advice.is_exhaustive {
+    remarks.push("There were too many combinations to try, so a better one may exist.")
+  }
+
+  if advice.suggestions.any(suggestion => suggestion.kind is :cure) { return remarks }
+  remarks.push(match advice.cure_cost {
+    some(cost) => "Making it fit costs {cost}, which is more than the budget has left."
+    none => "No priced way to make it fit was found. Add prices, or change a nominal size."
+  })
+
+  remarks
+}
+
+fn cell(analysis: Analysis, suggestion: Suggestion, column: Size) -> Text {
+  match column {
+    0 => summary(analysis, suggestion)
+    1 => "{suggestion.cost}"
+    _ if suggestion.excess == 0 => " fits"
+    else => " {length_text(suggestion.excess, analysis.places)} outside"
+  }
+}
+
+fn summary(analysis: Analysis, suggestion: Suggestion) -> Text {
+  count = suggestion.changes.size.with_noun("change", "changes")
+  match suggestion.kind {
+    :cure => "Cheapest way to fit: {count}"
+    :closest => "Closest that you can afford: {count}"
+    :single => {
+      change = suggestion.changes[0]
+      dimension = analysis.sheet.dimensions[change.index]
+      "{change.tolerance.text(analysis.places)} on {look.dimension_text(dimension)}"
+    }
+  }
+}
+
+fn change_lines(analysis: Analysis, changes: [Change]) -> List<Line> {
+  rows: List<List<Text>> = changes.map(change => {
+    dimension = analysis.sheet.dimensions[change.index]
+    price = dimension.price_of(change.tolerance) else panic("a suggested tolerance has a price")
+    [
+      look.dimension_text(dimension),
+      dimension.tolerance.text(analysis.places),
+      change.tolerance.text(analysis.places),
+      "{price - dimension.price()}",
+    ]
+  })
+
+  alignments = [unicode.Align.left, :left, :left, :right]
+  look.table_lines(["Dimension", "Now", "After", "Cost"], rows, alignments, _ => look.plain)
+}
+
+fn effect_lines(analysis: Analysis, changes: [Change]) -> List<Line> {
+  effects = analysis.effects(changes) catch _ { panic("a suggestion can be applied") }
+  var rows = List<List<Text>>(), styles = List<tui.Style>()
+  for effect in effects {
+    gap = analysis.sheet.gaps[effect.gap]
+    is_moved = effect.after.limits != effect.before.limits
+    when = if is_moved { "now" } else { "same" }
+    rows.push([gap.name.spelling, when] + figure_cells(effect.before, gap.need, analysis.places))
+    styles.push(look.plain)
+    if is_moved {
+      rows.push(["", "after"] + figure_cells(effect.after, gap.need, analysis.places))
+      styles.push(look.verdict_style(effect.after.limits.verdict(gap.need)))
+    }
+  }
+
+  heading = ["Gaps on these parts", "", "Worst case", "Verdict", "Est. misses"]
+  var lines = look.table_lines(heading, rows, [], row => styles[row])
+  flagged = analysis.flagged().map(gap => analysis.sheet.gaps[gap].name.spelling)
+  if not flagged.is_empty() {
+    lines.push(line("Flagged, so the effect is unknown: {flagged.join(", ")}", look.flagged))
+  }
+
+  lines
+}
+
+fn figure_cells(figures: Figures, need: Need, places: Size) -> List<Text> {
+  [
+    look.limits_text(figures.limits, places),
+    figures.limits.verdict(need).label,
+    estimate.share_text(figures.estimate.share_missing(need)),
+  ]
+}
