@@ -153,6 +153,18 @@ test "no keys cause a panic, and undoing them all restores the sheet" (choices: 
   expect app.sheet() == steam_valve()
 }
 
+test "estimates have a style of their own, which exact figures never have" {
+  var app = App.new(steam_valve()), session = ui.Session.new((80, 24))
+  session.send_keys(each("", "s"))
+  frame = session.render((edit provider) => with ui.View = edit provider { show(edit app) })
+  for row in frame.runs() {
+    for run in row {
+      if run.text.is_blank() { continue }
+      expect run.text.contains("~") == (run.style.color is :cyan and run.style.italic)
+    }
+  }
+}
+
 test "a screen of any size can be drawn" (columns: u8, rows: u8) {
   var app = App.new(steam_valve())
   _ = type_into(edit app, each("", "2", "2e", "s"), (Int(columns), Int(rows)))

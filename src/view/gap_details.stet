@@ -6,7 +6,7 @@ import ../name { Name }
 import ../sheet { Need }
 import ../units { length_text }
 import ./gauge
-import ./look { Line, line }
+import ./look { Line, cell, line }
 
 const min_gauge_width = 12
 
@@ -67,24 +67,19 @@ fn chain_lines(analysis: Analysis, links: [Link]) -> List<Line> {
   (sheet, places) = (analysis.sheet, analysis.places)
   spread = links.sum(link => sheet.dimensions[link.index].tolerance.width())
   variance = links.sum(link => estimate.variance(sheet.dimensions[link.index]))
-  rows: List<List<Text>> = links.map(link => {
+  rows: List<Line> = links.map(link => {
     dimension = sheet.dimensions[link.index]
     [
-      link_text(analysis, link),
-      length_text(dimension.nominal, places),
-      dimension.tolerance.text(places),
-      percent(F64(dimension.tolerance.width()), F64(spread)),
-      "~" + percent(estimate.variance(dimension), variance),
-      if sheet.is_bought_in(dimension.part) { "bought in" } else { "" },
+      cell(link_text(analysis, link)),
+      cell(length_text(dimension.nominal, places)),
+      cell(dimension.tolerance.text(places)),
+      cell(percent(F64(dimension.tolerance.width()), F64(spread))),
+      cell("~" + percent(estimate.variance(dimension), variance), look.estimated),
+      cell(if sheet.is_bought_in(dimension.part) { "bought in" } else { "" }),
     ]
   })
 
-  look.table_lines(
-    ["Chain", "Size", "Tol.", "Share", "Est."],
-    rows,
-    [:left, :right, :left, :right, :right],
-    _ => look.plain,
-  )
+  look.table_lines(["Chain", "Size", "Tol.", "Share", "Est.", ""], rows, right_aligned: [1, 3, 4])
 }
 
 fn link_text(analysis: Analysis, link: Link) -> Text {

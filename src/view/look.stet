@@ -41,17 +41,23 @@ pub type Line = List<Run>
 
 pub fn line(take text: Text, style: Style = plain) -> Line { [Run { text, style }] }
 
-// Lines up the cells below a heading, and gives each row the style that `style_of` returns for it.
-pub fn table_lines(
-  heading: [Str],
-  rows: [List<Text>],
-  alignments: [unicode.Align],
-  style_of: fn(Size) -> Style,
-) -> List<Line> {
-  formatted = unicode.format_table([heading.map(title => Text(title))] + rows, alignments).lines()
-  List.filled_by(formatted.size, at => {
-    line(formatted[at], if at == 0 { muted } else { style_of(at - 1) })
-  })
+pub fn cell(take text: Text, style: Style = plain) -> Run { Run { text, style } }
+
+// Lines up the cells below a heading. Each row has a cell for each title.
+pub fn table_lines(titles: [Str], rows: [List<Run>], right_aligned: [Int] = []) -> List<Line> {
+  var lines = [titles.map(title => cell(title, muted))] + rows
+  for column in 0..titles.size {
+    width = lines.map(row => unicode.display_width(row[column].text)).max()
+      else panic("there's a heading")
+    for edit row in lines {
+      edit text = row[column].text
+      padding = " ".repeat(width - unicode.display_width(text))
+      text = if right_aligned.has(column) { padding + text } else { text + padding }
+      if column + 1 < titles.size { text.add("  ") }
+    }
+  }
+
+  lines
 }
 
 // A panel that scrolls once Tab has given it the focus. It starts at the top for each `subject`.

@@ -1,7 +1,5 @@
 // The suggestions for one gap, and what the selected one would do to the others.
-import unicode
 import extra/term_ui as ui
-import extra/tui
 import ../analysis { Analysis, Figures }
 import ../app { App }
 import ../estimate
@@ -9,7 +7,7 @@ import ../sheet { Need }
 import ../suggest { Advice, Suggestion }
 import ../tighten { Change }
 import ../units { length_text }
-import ./look { Line, line }
+import ./look { Line, cell, line }
 
 const columns = [
   ui.TableColumn { title: "Change" },
@@ -33,14 +31,14 @@ pub fn show(edit app: App, screen_rows: Size) {
   ui.panel(title, height: look.list_height(count, screen_rows - screen_rows / 6), () => {
     selected = app.selected_suggestion
     app.selected_suggestion = ui.table_list("changes", columns, count, selected, (row, column) => {
-      text = cell(analysis.value, advice.suggestions[row], column)
+      text = list_text(analysis.value, advice.suggestions[row], column)
       ui.label(text, align: columns[column].align)
     })
   })
 
   changes = advice.suggestions[app.selected_suggestion].changes
   look.details("What it does", app.selected_suggestion, _ => {
-    change_lines(analysis.value, changes) + effect_lines(analysis.value, changes)
+    change_lines(analysis.value, changes) + [line("")] + effect_lines(analysis.value, changes)
   })
 
   if ui.is_pressed(:enter, help: "accept") { app.accept_suggestion() }
@@ -62,7 +60,7 @@ fn remarks_on(advice: Advice) -> List<Text> {
   remarks
 }
 
-fn cell(analysis: Analysis, suggestion: Suggestion, column: Size) -> Text {
+fn list_text(analysis: Analysis, suggestion: Suggestion, column: Size) -> Text {
   match column {
     0 => summary(analysis, suggestion)
     1 => "{suggestion.cost}"
@@ -85,38 +83,36 @@ fn summary(analysis: Analysis, suggestion: Suggestion) -> Text {
 }
 
 fn change_lines(analysis: Analysis, changes: [Change]) -> List<Line> {
-  rows: List<List<Text>> = changes.map(change => {
+  rows: List<Line> = changes.map(change => {
     dimension = analysis.sheet.dimensions[change.index]
     price = dimension.price_of(change.tolerance) else panic("a suggested tolerance has a price")
     [
-      look.dimension_text(dimension),
-      dimension.tolerance.text(analysis.places),
-      change.tolerance.text(analysis.places),
-      "{price - dimension.price()}",
+      cell(look.dimension_text(dimension)),
+      cell(dimension.tolerance.text(analysis.places)),
+      cell(change.tolerance.text(analysis.places)),
+      cell("{price - dimension.price()}"),
     ]
   })
 
-  alignments = [unicode.Align.left, :left, :left, :right]
-  look.table_lines(["Dimension", "Now", "After", "Cost"], rows, alignments, _ => look.plain)
+  look.table_lines(["Dimension", "Now", "After", "Cost"], rows, right_aligned: [3])
 }
 
 fn effect_lines(analysis: Analysis, changes: [Change]) -> List<Line> {
   effects = analysis.effects(changes) catch _ { panic("a suggestion can be applied") }
-  var rows = List<List<Text>>(), styles = List<tui.Style>()
+  var rows = List<Line>()
   for effect in effects {
     gap = analysis.sheet.gaps[effect.gap]
-    is_moved = effect.after.limits != effect.before.limits
-    when = if is_moved { "now" } else { "same" }
-    rows.push([gap.name.spelling, when] + figure_cells(effect.before, gap.need, analysis.places))
-    styles.push(look.plain)
-    if is_moved {
-      rows.push(["", "after"] + figure_cells(effect.after, gap.need, analysis.places))
-      styles.push(look.verdict_style(effect.after.limits.verdict(gap.need)))
+    before = figure_cells(effect.before, gap.need, analysis.places)
+    if effect.after.limits == effect.before.limits {
+      rows.push([cell(gap.name.spelling), cell("same")] + before)
+    } else {
+      rows.push([cell(gap.name.spelling), cell("now")] + before)
+      rows.push([cell(""), cell("after")] + figure_cells(effect.after, gap.need, analysis.places))
     }
   }
 
-  heading = ["Gaps on these parts", "", "Worst case", "Verdict", "Est. misses"]
-  var lines = look.table_lines(heading, rows, [], row => styles[row])
+  titles = ["Gaps on these parts", "", "Worst case", "Verdict", "Est. misses"]
+  var lines = look.table_lines(titles, rows)
   flagged = analysis.flagged().map(gap => analysis.sheet.gaps[gap].name.spelling)
   if not flagged.is_empty() {
     lines.push(line("Flagged, so the effect is unknown: {flagged.join(", ")}", look.flagged))
@@ -125,10 +121,11 @@ fn effect_lines(analysis: Analysis, changes: [Change]) -> List<Line> {
   lines
 }
 
-fn figure_cells(figures: Figures, need: Need, places: Size) -> List<Text> {
+fn figure_cells(figures: Figures, need: Need, places: Size) -> Line {
+  verdict = figures.limits.verdict(need)
   [
-    look.limits_text(figures.limits, places),
-    figures.limits.verdict(need).label,
-    estimate.share_text(figures.estimate.share_missing(need)),
+    cell(look.limits_text(figures.limits, places)),
+    cell(verdict.label, look.verdict_style(verdict)),
+    cell(estimate.share_text(figures.estimate.share_missing(need)), look.estimated),
   ]
 }
