@@ -26,6 +26,7 @@ pub type App {
   pub selected_dimension: Size = 0,
   pub selected_suggestion: Size = 0,
   pub form: Form? = none,
+  pub shows_help: Bool = false,
   // This is shown until the next key.
   pub notice: Text = "",
   // This is shown until a save succeeds.

@@ -6,6 +6,7 @@ import ./tighten
 import ./view/dimensions
 import ./view/editor
 import ./view/gaps
+import ./view/help
 import ./view/look
 import ./view/suggestions
 
@@ -25,11 +26,13 @@ pub fn show(edit app: App) {
 
   if ui.is_pressed(:char('m'), help: "budget") { app.open_form(:budget) }
   if ui.is_pressed(:char('u'), help: "undo") { app.undo() }
+  if ui.is_pressed(:char('?'), help: "help") { app.shows_help = true }
   if ui.is_pressed(:char('q'), help: "quit") { ui.quit() }
 
   if app.save_problem is some(problem) { ui.text("NOT SAVED: {problem}", style: look.bad) }
   if app.notice.is_empty() { ui.key_help() } else { ui.label(app.notice) }
   editor.show(edit app)
+  help.show(edit app)
 }
 
 fn header(edit app: App) {

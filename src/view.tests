@@ -165,6 +165,11 @@ test "estimates have a style of their own, which exact figures never have" {
   }
 }
 
+test "the help fits on a small terminal, and Esc closes it" {
+  expect valve_after("?").contains("Each change is saved at once.")
+  expect valve_after("?{escape}") == valve_after("")
+}
+
 test "a screen of any size can be drawn" (columns: u8, rows: u8) {
   var app = App.new(steam_valve())
   _ = type_into(edit app, each("", "2", "2e", "s"), (Int(columns), Int(rows)))
