@@ -1,0 +1,104 @@
+#!/usr/bin/env python3
+"""Accepts a suggestion in the built program, $PROGRAM, on a sheet far larger than a real one.
+
+The prices and tolerances are irregular, which is the search's hardest case. The sheet that's saved
+is then checked with Python's exact numbers.
+"""
+import fcntl
+import json
+import os
+import pty
+import random
+import struct
+import subprocess
+import termios
+import time
+from decimal import Decimal
+
+DIMENSIONS, GAPS, BUDGET = 2000, 200, 20000
+rng = random.Random(1)
+
+
+def tolerance(below, above):
+    return {"lower": -below / 1000, "upper": above / 1000}
+
+
+def dimension(index):
+    ends = [f"surface {index}", f"surface {index + 1}"]
+    rng.shuffle(ends)
+    offers = [
+        {
+            "tolerance": tolerance(rng.randrange(most), rng.randrange(most)),
+            "price": rng.randrange(1, 50000 // most) / 100,
+        }
+        for most in (90, 60, 30)
+    ]
+    return {
+        "part": f"part {index // 4}",
+        "from": ends[0],
+        "to": ends[1],
+        "nominal": 10,
+        "tolerance": tolerance(100, 100),
+        "offers": offers,
+    }
+
+
+def gap(name, first, last, need):
+    return {"name": name, "from": f"surface {first}", "to": f"surface {last}", "need": need}
+
+
+def worst_case(dimensions):
+    low = high = 0
+    for index, each in enumerate(dimensions):
+        sign = 1 if each["from"] == f"surface {index}" else -1
+        nominal, deviations = round(each["nominal"] * 1000), each["tolerance"].values()
+        sizes = [sign * (nominal + round(deviation * 1000)) for deviation in deviations]
+        low, high = low + min(sizes), high + max(sizes)
+    return low, high
+
+
+def run(keys):
+    keyboard, terminal = pty.openpty()
+    fcntl.ioctl(terminal, termios.TIOCSWINSZ, struct.pack("4H", 24, 80, 0, 0))
+    program = subprocess.Popen([os.environ["PROGRAM"], "big.json"], stdin=terminal, stdout=terminal)
+    os.close(terminal)
+    screen = b""
+    while b"Verdict" not in screen:
+        screen += os.read(keyboard, 4096)
+    os.write(keyboard, keys)
+    try:
+        while os.read(keyboard, 4096):
+            pass
+    except OSError:
+        pass  # On Linux, this is how a read says that the program has closed the terminal.
+    assert program.wait() == 0
+
+
+dimensions = [dimension(index) for index in range(DIMENSIONS)]
+low, high = worst_case(dimensions)
+least, most = low + 30 * DIMENSIONS, high - 30 * DIMENSIONS
+gaps = [gap("overall", 0, DIMENSIONS, {"at_least": least / 1000, "at_most": most / 1000})]
+for index in range(1, GAPS):
+    gaps.append(gap(f"gap {index}", *rng.sample(range(DIMENSIONS), 2), {"at_least": 0}))
+bought_in = [f"part {index}" for index in range(0, DIMENSIONS // 4, 5)]
+with open("big.json", "w") as file:
+    sheet = {"dimensions": dimensions, "gaps": gaps, "bought_in": bought_in, "budget": BUDGET}
+    json.dump(sheet, file)
+with open("big.json") as file:
+    before = json.load(file, parse_float=Decimal)["dimensions"]
+
+started = time.monotonic()
+run(b"s\rq")
+print(f"opened, searched and saved in {time.monotonic() - started:.1f} s")
+
+with open("big.json") as file:
+    after = json.load(file, parse_float=Decimal)["dimensions"]
+low, high = worst_case(after)
+assert least <= low and high <= most, (low, high)
+assert len(after) == len(before)
+spent = 0
+for old, new in zip(before, after):
+    if new != old:
+        assert old["part"] not in bought_in and {**new, "tolerance": old["tolerance"]} == old
+        spent += min(each["price"] for each in old["offers"] if each["tolerance"] == new["tolerance"])
+assert 0 < spent <= BUDGET, spent
