@@ -15,7 +15,7 @@ pub fn Upgrade.leaves(self, excess: Excess) -> Excess {
 
 // Plans share their earlier upgrades, so each has only the index of its last step.
 pub data Plan { cost: Money, excess: Excess, last_step: Size? }
-data Step { upgrade: Upgrade, previous: Size? }
+pub data Step { upgrade: Upgrade, previous: Size? }
 
 // A plan that takes one more upgrade, or none. It only gets a step if it's kept.
 data Candidate { plan: Plan, choice: Size? }
@@ -25,10 +25,14 @@ pub type Plans {
   pub readonly best: List<Plan>,
   // This is false if there were too many plans to keep, so that a better one may have been dropped.
   pub readonly is_exhaustive: Bool,
-  steps: List<Step>,
+  pub readonly steps: List<Step>,
 }
 
 pub fn Plans.upgrades(self, plan: Plan) -> List<Upgrade> {
+  claim every upgrade in result {
+    any step in @steps { step.upgrade == upgrade }
+  }
+
   var upgrades = List<Upgrade>(), next = plan.last_step
   while next is some(at) {
     upgrades.push(@steps[at].upgrade)
@@ -40,6 +44,10 @@ pub fn Plans.upgrades(self, plan: Plan) -> List<Upgrade> {
 
 // `choices` has the upgrades of each dimension. `max_plans` is shared among the dimensions.
 pub fn plans(choices: [List<Upgrade>], excess: Excess, max_plans: Size = 500_000) -> Plans {
+  claim every step in result.steps {
+    any upgrades in choices { upgrades.has(step.upgrade) }
+  }
+
   var best: List<Plan> = [Plan { cost: 0, excess, last_step: none }]
   var steps = List<Step>(), is_exhaustive = true
   for upgrades in choices {

@@ -1,6 +1,6 @@
 // Says which tolerances are worth tightening to make one gap fit in the worst case.
 import ./chain { Link }
-import ./search { Upgrade }
+import ./search { Plans, Upgrade }
 import ./sheet { Need, Sheet }
 import ./tighten { Change }
 import ./units { Mm, Money }
@@ -18,45 +18,91 @@ pub type Kind =
 pub data Suggestion { kind: Kind, changes: List<Change>, cost: Money, excess: Mm }
 
 pub data Advice {
-  // The best plan, and then the single changes with the best value for money first.
+  // The best plan, and then the single changes.
   suggestions: List<Suggestion>,
   // What it would cost to make the gap fit, whatever the budget. It's none if no way was found.
   cure_cost: Money?,
   is_exhaustive: Bool,
 }
 
+spec fn is_made_here(sheet: Sheet, change: Change) -> Bool {
+  change.index < sheet.dimensions.size
+    and every part in sheet.bought_in { part.key != sheet.dimensions[change.index].part.key }
+}
+
+spec fn spares_bought_in(sheet: Sheet, suggestion: Suggestion) -> Bool {
+  every change in suggestion.changes { is_made_here(sheet, change) }
+}
+
 pub fn advise(sheet: Sheet, links: [Link], need: Need) -> Advice {
+  // No suggestion names a dimension of a bought-in part.
+  claim every suggestion in result.suggestions { spares_bought_in(sheet, suggestion) }
+
   limits = worst_case.limits(sheet.dimensions, links)
   choices = links.map(link => upgrades_of(sheet, link)).filter(upgrades => not upgrades.is_empty())
-  plans = search.plans(choices, limits.excess(need))
-  spent = sheet.spent()
-
-  var suggestions = List<Suggestion>()
-  best = plans.best
-    .filter(plan => tighten.is_within_budget(sheet, spent + plan.cost))
-    .min_by(plan => plan.excess.total())
-  if best is some(plan) {
-    kind = if plan.excess.total() == 0 { Kind.cure } else { :closest }
-    if consider(kind, plans.upgrades(plan), limits, need) is some(found) { suggestions.push(found) }
+  prove every upgrades in choices {
+    every each in upgrades { is_made_here(sheet, each.change) }
   }
 
-  excess = limits.excess(need).total()
-  singles = choices
-    .flat_map(
-      upgrades => upgrades.filter_map(upgrade => consider(:single, [upgrade], limits, need))
-    )
-    .filter(single => tighten.is_within_budget(sheet, spent + single.cost))
-    .filter(single => suggestions.all(other => other.changes != single.changes))
-    .sorted_by(single => F64(single.cost) / F64(excess - single.excess))
+  plans = search.plans(choices, limits.excess(need))
+
+  var suggestions = single_changes(sheet, choices, limits, need)
+  if best_plan(sheet, plans, limits, need) is some(best) {
+    suggestions.retain(single => single.changes != best.changes)
+    suggestions.insert(0, best)
+  }
 
   Advice {
-    suggestions: suggestions + singles,
+    suggestions,
     cure_cost: plans.best.first_where(plan => plan.excess.total() == 0)?.cost,
     is_exhaustive: plans.is_exhaustive,
   }
 }
 
+fn best_plan(sheet: Sheet, plans: Plans, limits: Limits, need: Need) -> Suggestion? {
+  proved require every step in plans.steps { is_made_here(sheet, step.upgrade.change) }
+
+  claim if result is some(suggestion) { spares_bought_in(sheet, suggestion) }
+
+  spent = sheet.spent()
+  affordable = plans.best.filter(plan => tighten.is_within_budget(sheet, spent + plan.cost))
+  best = try affordable.min_by(plan => plan.excess.total())
+  consider(
+    if best.excess.total() == 0 { :cure } else { :closest },
+    plans.upgrades(best),
+    limits,
+    need,
+  )
+}
+
+// Those with the best value for money come first.
+fn single_changes(
+  sheet: Sheet,
+  choices: [List<Upgrade>],
+  limits: Limits,
+  need: Need,
+) -> List<Suggestion> {
+  proved require every upgrades in choices {
+    every each in upgrades { is_made_here(sheet, each.change) }
+  }
+
+  claim every suggestion in result { spares_bought_in(sheet, suggestion) }
+
+  (spent, excess) = (sheet.spent(), limits.excess(need).total())
+  var singles = List<Suggestion>()
+  for upgrades in choices {
+    for upgrade in upgrades {
+      if not tighten.is_within_budget(sheet, spent + upgrade.cost) { continue }
+      if consider(:single, [upgrade], limits, need) is some(single) { singles.push(single) }
+    }
+  }
+
+  singles.sorted_by(single => F64(single.cost) / F64(excess - single.excess))
+}
+
 fn upgrades_of(sheet: Sheet, link: Link) -> List<Upgrade> {
+  claim every upgrade in result { is_made_here(sheet, upgrade.change) }
+
   dimension = sheet.dimensions[link.index]
   var upgrades = List<Upgrade>()
   for offer in dimension.offers {
@@ -80,6 +126,8 @@ fn upgrades_of(sheet: Sheet, link: Link) -> List<Upgrade> {
 // Returns none if these upgrades don't help. That includes any that leave the middle of the gap's
 // range outside its need: the worst case looks better, but finer parts only miss more reliably.
 fn consider(kind: Kind, upgrades: [Upgrade], before: Limits, need: Need) -> Suggestion? {
+  claim if result is some(found) { found.changes == upgrades.map(upgrade => upgrade.change) }
+
   after = Limits {
     low: before.low + upgrades.sum(upgrade => upgrade.raises_low),
     high: before.high - upgrades.sum(upgrade => upgrade.lowers_high),

@@ -1,5 +1,5 @@
 // The one way that a suggestion changes a sheet, both to preview it and to accept it.
-import ./sheet { Sheet }
+import ./sheet { Dimension, Sheet }
 import ./units { Money, Tolerance }
 
 // A new tolerance for the dimension at this index.
@@ -20,7 +20,40 @@ pub fn is_within_budget(sheet: Sheet, spent: Money) -> Bool {
   spent <= budget
 }
 
+// Whether `after` is the same dimension, and allows no size that `before` didn't.
+pub spec fn is_narrowed(before: Dimension, after: Dimension) -> Bool {
+  after == Dimension { ..before, tolerance: after.tolerance }
+    and before.tolerance.lower <= after.tolerance.lower
+    and after.tolerance.upper <= before.tolerance.upper
+}
+
 pub fn apply(sheet: Sheet, changes: [Change]) -> Sheet {
+  // Only tolerances change, and none gets wider.
+  claim if succeeds { result == Sheet { ..sheet, dimensions: result.dimensions } }
+  claim if succeeds { result.dimensions.size == sheet.dimensions.size }
+  claim if succeeds {
+    every i in 0..sheet.dimensions.size { is_narrowed(sheet.dimensions[i], result.dimensions[i]) }
+  }
+
+  // A bought-in part is never altered.
+  claim if succeeds {
+    every i in 0..sheet.dimensions.size {
+      if any part in sheet.bought_in { part.key == sheet.dimensions[i].part.key } {
+        result.dimensions[i] == sheet.dimensions[i]
+      }
+    }
+  }
+
+  // A dimension keeps its tolerance, or gets one that was asked for.
+  claim if succeeds {
+    every i in 0..sheet.dimensions.size {
+      result.dimensions[i] == sheet.dimensions[i]
+        or changes.has(Change { index: i, tolerance: result.dimensions[i].tolerance })
+    }
+  }
+
+  claim if succeeds and sheet.budget is some(budget) { result.spent() <= budget }
+
   var after = copy sheet
   for change in changes {
     if not is_allowed(sheet, change) { fail Refusal.not_allowed }
