@@ -5,12 +5,16 @@ import ./sheet { Sheet }
 import ./tighten { Change }
 import ./worst_case { Limits }
 
-// The sheet can't be changed here, so the findings can't go stale. There's one for each gap.
+// The sheet can't be changed here, so the findings can't go stale.
 pub type Analysis {
   pub readonly sheet: Sheet,
   pub readonly findings: List<Finding>,
   pub readonly places: Size,
 }
+  claim @findings.size == @sheet.gaps.size
+  claim every i in 0..@findings.size {
+    chain.is_right(@sheet.dimensions, @sheet.gaps[i], @findings[i])
+  }
 
 pub fn Analysis.new(take sheet: Sheet) -> Analysis {
   (findings, places) = (chain.find_all(sheet.dimensions, sheet.gaps), sheet.places())

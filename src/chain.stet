@@ -1,5 +1,7 @@
 // Finds the chain of dimensions behind a gap. Surfaces are the nodes of a graph, known by their
 // names' keys, and dimensions are its edges.
+part chain_evidence
+
 import ./name { Name }
 import ./sheet { Dimension, Gap }
 
@@ -20,6 +22,37 @@ pub type Finding =
   | missing
   // There may be more than these two.
   | competing(List<Link>, List<Link>)
+
+// Whether these links lead from the gap's first surface to its second without a break.
+pub fn is_route(dimensions: [Dimension], links: [Link], gap: Gap) -> Bool {
+  links.size > 0
+    and links.all(link => link.index < dimensions.size)
+    and links[0].start(dimensions).key == gap.from.key
+    and links[links.size - 1].end(dimensions).key == gap.to.key
+    and every k in 1..links.size {
+      links[k - 1].end(dimensions).key == links[k].start(dimensions).key
+    }
+}
+
+// A gap's one chain uses no dimension twice, and there's no way around any of them. That competing
+// chains really compete is left to the tests.
+pub spec fn is_right(dimensions: [Dimension], gap: Gap, finding: Finding) -> Bool {
+  match finding {
+    :one(links) => is_route(dimensions, links, gap)
+      and every k in 0..links.size {
+        every j in 0..k { links[j].index != links[k].index }
+      }
+      and every route: List<Link> {
+        if is_route(dimensions, route, gap) {
+          every link in links {
+            any step in route { step.index == link.index }
+          }
+        }
+      }
+    :missing => every route: List<Link> { not is_route(dimensions, route, gap) }
+    :competing(_, _) => true
+  }
+}
 
 // The links that lead away from each surface.
 type Exits = Map<Text, List<Link>>
@@ -65,35 +98,47 @@ fn route_to(dimensions: [Dimension], arrivals: Arrivals, goal: Str) -> List<Link
   links.reversed()
 }
 
+fn find(dimensions: [Dimension], exits: Exits, gap: Gap) -> Finding {
+  claim is_right(dimensions, gap, result)
+
+  arrivals = explore(dimensions, exits, gap.from.key, Set())
+  if not arrivals.has(gap.to.key) { return checked_missing(dimensions, gap, arrivals.keys()) }
+
+  links = route_to(dimensions, arrivals, gap.to.key)
+  match look_for_rival(dimensions, exits, links) {
+    :found(rival) => :competing(links, rival)
+    :ruled_out(zones) => checked_chain(dimensions, gap, links, zones)
+  }
+}
+
+type Rival = found(List<Link>) | ruled_out(Zones)
+
 // Another chain exists just if some surface on this one leads to another without using its links.
-fn find_rival(dimensions: [Dimension], exits: Exits, links: [Link]) -> List<Link>? {
+fn look_for_rival(dimensions: [Dimension], exits: Exits, links: [Link]) -> Rival {
   avoided = Set.of(links.map(link => link.index))
   var links_before = Map<Text, Size>()
   for at, link in links { links_before[link.end(dimensions).key] = at + 1 }
 
+  var zones = Zones { listed: Map(), last: links.size }
   for at, link in links {
     arrivals = explore(dimensions, exits, link.start(dimensions).key, avoided)
     for surface, _ in arrivals {
       if links_before.get(surface) is some(rejoin) and rejoin > at {
-        return links[..at] + route_to(dimensions, arrivals, surface) + links[rejoin..]
+        return :found(links[..at] + route_to(dimensions, arrivals, surface) + links[rejoin..])
       }
+
+      zones.listed[surface] = at
     }
   }
 
-  none
-}
-
-fn find(dimensions: [Dimension], exits: Exits, gap: Gap) -> Finding {
-  arrivals = explore(dimensions, exits, gap.from.key, Set())
-  if not arrivals.has(gap.to.key) { return :missing }
-
-  links = route_to(dimensions, arrivals, gap.to.key)
-  if find_rival(dimensions, exits, links) is some(rival) { return :competing(links, rival) }
-  :one(links)
+  :ruled_out(zones)
 }
 
 // Returns a finding for each gap, in order.
 pub fn find_all(dimensions: [Dimension], gaps: [Gap]) -> List<Finding> {
+  claim result.size == gaps.size
+  claim every i in 0..gaps.size { is_right(dimensions, gaps[i], result[i]) }
+
   exits = exits_of(dimensions)
   gaps.map(gap => find(dimensions, exits, gap))
 }

@@ -69,3 +69,12 @@ test "findings agree with trying every chain, in random assemblies" {
 
   expect seen.size == 3
 }
+
+test "the check refuses a chain that has a rival, or a break" {
+  (drawn, play) = (dimensions(stack), gap("shoulder", "lid", 0, none))
+  links = [minus(1), plus(0)]
+  :ruled_out(zones) = look_for_rival(drawn, exits_of(drawn), links) else panic("it has no rival")
+  expect zones.are_sealed(drawn, links, play) and is_route(drawn, links, play)
+  expect not zones.are_sealed(drawn + [dimension("pin tip lid 1 0")], links, play)
+  expect not is_route(drawn, [minus(1), minus(0)], play)
+}
