@@ -32,8 +32,22 @@ pub fn Figures.of(sheet: Sheet, links: [Link]) -> Figures {
 
 // Returns none for a gap that's flagged.
 pub fn Analysis.figures(self, gap: Size) -> Figures? {
+  require gap < @findings.size
+
+  claim (result is not none) == (@findings[gap] is :one(_))
+  claim if result is some(figures) and @findings[gap] is :one(links) {
+    worst_case.are_exact(figures.limits, @sheet.dimensions, links)
+  }
+
+  // Parts that are each acceptable can't make a gap that's outside its worst case.
+  claim if result is some(figures) {
+    worst_case.are_safe(figures.limits, @sheet.dimensions, @sheet.gaps[gap])
+  }
+
   :one(links) = @findings[gap] else return none
-  Figures.of(@sheet, links)
+  figures = Figures.of(@sheet, links)
+  proof worst_case.exact_limits_are_safe(figures.limits, @sheet.dimensions, links, @sheet.gaps[gap])
+  figures
 }
 
 // The indexes of the gaps that have no chain, or competing ones.
