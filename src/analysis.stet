@@ -62,8 +62,34 @@ pub fn Analysis.flagged(self) -> List<Size> {
 
 pub data Effect { gap: Size, before: Figures, after: Figures }
 
+spec fn shares_a_part(sheet: Sheet, finding: Finding, changes: [Change]) -> Bool {
+  finding is :one(links) and any link in links {
+    any change in changes {
+      sheet.dimensions.get(link.index)?.part.key == sheet.dimensions.get(change.index)?.part.key
+    }
+  }
+}
+
+spec fn is_accurate(effect: Effect, analysis: Analysis, changed: Sheet) -> Bool {
+  analysis.findings.get(effect.gap) is some(:one(links))
+    and worst_case.are_exact(effect.before.limits, analysis.sheet.dimensions, links)
+    and worst_case.are_exact(effect.after.limits, changed.dimensions, links)
+}
+
 // Reports on every gap whose chain crosses a part that's changed, even by another dimension.
 pub fn Analysis.effects(self, changes: [Change]) -> List<Effect> {
+  claim if succeeds {
+    every gap in 0..@findings.size {
+      if shares_a_part(@sheet, @findings[gap], changes) {
+        any effect in result { effect.gap == gap }
+      }
+    }
+  }
+
+  claim if succeeds and tighten.apply(@sheet, changes) returns changed {
+    every effect in result { is_accurate(effect, self, changed) }
+  }
+
   changed = tighten.apply(@sheet, changes)
   parts = Set.of(changes.map(change => @sheet.dimensions[change.index].part.key))
 
