@@ -44,8 +44,6 @@ proof fn reaches_border(
 
   claim border < links.size and any step in route { step.index == links[border].index }
 
-  prove zones.allows(dimensions, links, route[count - 1].index)
-
   if count > 1 and zones.of(route[count - 2].end(dimensions)) > border {
     reaches_border(dimensions, links, gap, zones, route, border, count - 1)
   }

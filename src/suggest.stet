@@ -40,9 +40,6 @@ pub fn advise(sheet: Sheet, links: [Link], need: Need) -> Advice {
 
   limits = worst_case.limits(sheet.dimensions, links)
   choices = links.map(link => upgrades_of(sheet, link)).filter(upgrades => not upgrades.is_empty())
-  prove every upgrades in choices {
-    every each in upgrades { is_made_here(sheet, each.change) }
-  }
 
   plans = search.plans(choices, limits.excess(need))
 

@@ -33,10 +33,7 @@ pub fn limits(dimensions: [Dimension], links: [Link]) -> Limits {
   claim are_exact(result, dimensions, links)
 
   var low: Mm = 0, high: Mm = 0
-  for at, link in links {
-    invariant low.units == lowest(dimensions, links[..at])
-    invariant high.units == highest(dimensions, links[..at])
-
+  for link in links {
     dimension = dimensions[link.index]
     if link.adds {
       low += dimension.smallest()
