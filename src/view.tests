@@ -1,5 +1,5 @@
 // A Session runs the view with no terminal.
-import ./samples { steam_valve }
+import ./samples { named, steam_valve }
 
 const clear = "\x15"
 const escape = "\x1b"
@@ -168,6 +168,37 @@ test "estimates have a style of their own, which exact figures never have" {
 test "the help fits on a small terminal, and Esc closes it" {
   expect valve_after("?").contains("Each change is saved at once.")
   expect valve_after("?{escape}") == valve_after("")
+}
+
+test "a gap can be edited to have only an upper limit" {
+  screen = valve_after("e\t\t\t{clear}\r")
+  expect screen.contains("Seat lift 1.80 or less 1.12 to 1.88 can be loose")
+  expect screen.contains("Taking 0.08 off the nominal gap")
+}
+
+test "a price says if it's in use, or can't be reached by tightening" {
+  expect valve_after("s\r2").contains("±0.05 for 1.20 (in use), ±0.02 for 3.80")
+  expect valve_after("2e{down.repeat(4)}{clear}+0.1/0\r")
+    .contains("±0.05 for 1.20 (outside these limits)")
+}
+
+test "the largest, finest and most rigid sizes are shown in full" {
+  (size, tolerance, need, expected) = each(
+    ("1000000", "1000000", "-1000000\t1000000", "0.00 to 2000000.00"),
+    ("-1000000", "0.000001", "0", "-1000000.000001 to -999999.999999"),
+    ("0", "0", "0\t0", "0.00 to 0.00"),
+  )
+  var app = App.new(Sheet {})
+  screen = type_into(edit app, "2apin\ta\tb\t{size}\t{tolerance}\r1aplay\ta\tb\t{need}\r")
+  expect screen.contains("Worst case, exact {expected}")
+}
+
+test "a name from a file can't send the terminal a command" {
+  var sheet = steam_valve()
+  sheet.gaps[0].name = named("\x1b[2Jlift")
+  sheet.dimensions[0].part = named("\x1b[2Jbody")
+  var app = App.new(sheet)
+  expect not type_into(edit app, each("", "s", "d", "2", "2e", "2ab")).contains("\x1b")
 }
 
 test "a screen of any size can be drawn" (columns: u8, rows: u8) {
