@@ -19,3 +19,35 @@
 5. A suggestion never takes me over my budget.
 6. Before I accept a suggestion, I can see what it does to every gap that shares its parts.
 7. What I've entered is never lost or overwritten without my being told.
+
+## Other rules
+- Lengths have up to 6 decimals and are at most 1,000,000 mm either way. Prices have up to 2 decimals
+  and are at most 1,000,000,000. Anything finer or larger is refused, and never rounded.
+- Lengths are shown with as many decimals as the finest size, tolerance or need on the sheet takes,
+  and at least two.
+- Names ignore case and extra spaces. Surface names are shared by all parts.
+- A tolerance that could be read in two ways is refused, such as `+0.05` or `0.05/0.02`.
+- A gap that's exactly at its limit fits.
+- Two chains compete even if their sizes agree. If there are more, two are shown. A loop of
+  dimensions that offers a gap no second way isn't flagged.
+- An estimate counts parts as they're machined, before inspection. So a gap that fits in the worst
+  case can still show a small share of misses.
+- Being bought in belongs to a part's name. The mark stays if the part's dimensions are deleted, and
+  follows a dimension that's moved to a part with a new name.
+- A priced tolerance is only suggested if it lies inside the present one.
+- A dimension costs the lowest price that's listed for its present tolerance, or nothing if there's
+  none. A change costs the difference. To take one back later, edit the tolerance.
+- With no budget, everything is affordable. Edits by hand may go over the budget, which then shows
+  in red.
+- The first suggestion is the cheapest cure, or else the affordable changes that come closest. Single
+  changes follow, by how much of the worst case's excess they remove for the money.
+- Changes that would leave the middle of a gap's range outside its need aren't suggested, since finer
+  parts would only miss more reliably. Nominal sizes are never changed by a suggestion.
+- If a chain has too many combinations of prices to try, the suggestions say that a better one may
+  exist.
+- A suggestion lists every flagged gap as one on which its effect is unknown.
+- Undo goes back to the start of the session. Deleting doesn't ask first.
+- A file that isn't a valid sheet is refused and left alone. A new one is created at the first change.
+- A save that fails is shown, and tried again every 5 seconds. A file that something else has changed
+  is never overwritten. If the sheet is still unsaved on quitting, it's printed, and the exit code
+  is 1.
