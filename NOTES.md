@@ -49,5 +49,5 @@
 - Undo goes back to the start of the session. Deleting doesn't ask first.
 - A file that isn't a valid sheet is refused and left alone. A new one is created at the first change.
 - A save that fails is shown, and tried again every 5 seconds. A file that something else has changed
-  is never overwritten. If the sheet is still unsaved on quitting, it's printed, and the exit code
+  isn't overwritten. If the sheet is still unsaved on quitting, it's printed, and the exit code
   is 1.
