@@ -68,3 +68,27 @@ test "a search that's cut short says so, and its plans still add up" {
     expect outcome(found.upgrades(plan), excess) == (plan.cost, plan.excess.under, plan.excess.over)
   }
 }
+
+fn drift_of(upgrades: [Upgrade]) -> Mm { upgrades.sum(each => each.raises_low - each.lowers_high) }
+
+test "a search that's cut short says so, and still keeps to its bounds" {
+  var rng = random.new(3), cut_short = 0
+  for _ in 0..100 {
+    (choices, excess) = (random_choices(edit rng, 8), Excess { under: 25, over: 25 })
+    bounds = Bounds { max_cost: 20, min_drift: -1, max_drift: 1 }
+    (full, short) = (closest(choices, excess, bounds), closest(choices, excess, bounds, 8 * 4))
+    expect full.is_exhaustive
+
+    taken = short.closest else []
+    (cost, under, over) = outcome(taken, excess)
+    expect cost <= 20 and -1 <= drift_of(taken) <= 1
+
+    (best_cost, best_under, best_over) = outcome(full.closest else [], excess)
+    if (under + over, cost) != (best_under + best_over, best_cost) {
+      expect not short.is_exhaustive
+      cut_short += 1
+    }
+  }
+
+  expect cut_short > 0
+}

@@ -1,6 +1,6 @@
 // Says which tolerances are worth tightening to make one gap fit in the worst case.
 import ./chain { Link }
-import ./search { Plans, Upgrade }
+import ./search { Bounds, Upgrade }
 import ./sheet { Need, Sheet }
 import ./tighten { Change }
 import ./units { Mm, Money }
@@ -41,35 +41,27 @@ pub fn advise(sheet: Sheet, links: [Link], need: Need) -> Advice {
   limits = worst_case.limits(sheet.dimensions, links)
   choices = links.map(link => upgrades_of(sheet, link)).filter(upgrades => not upgrades.is_empty())
 
-  plans = search.plans(choices, limits.excess(need))
+  found = search.closest(choices, limits.excess(need), bounds_for(sheet, limits, need))
 
   var suggestions = single_changes(sheet, choices, limits, need)
-  if best_plan(sheet, plans, limits, need) is some(best) {
+  if found.closest is some(upgrades) and consider(:closest, upgrades, limits, need) is some(best) {
     suggestions.retain(single => single.changes != best.changes)
-    suggestions.insert(0, best)
+    suggestions.insert(0, Suggestion {
+      ..best,
+      kind: if best.excess == 0 { :cure } else { :closest },
+    })
   }
 
-  Advice {
-    suggestions,
-    cure_cost: plans.best.first_where(plan => plan.excess.total() == 0)?.cost,
-    is_exhaustive: plans.is_exhaustive,
-  }
+  Advice { suggestions, cure_cost: found.cure_cost, is_exhaustive: found.is_exhaustive }
 }
 
-fn best_plan(sheet: Sheet, plans: Plans, limits: Limits, need: Need) -> Suggestion? {
-  proved require every step in plans.steps { is_made_here(sheet, step.upgrade.change) }
-
-  claim if result is some(suggestion) { spares_bought_in(sheet, suggestion) }
-
-  spent = sheet.spent()
-  affordable = plans.best.filter(plan => tighten.is_within_budget(sheet, spent + plan.cost))
-  best = try affordable.min_by(plan => plan.excess.total())
-  consider(
-    if best.excess.total() == 0 { :cure } else { :closest },
-    plans.upgrades(best),
-    limits,
-    need,
-  )
+// A plan has to keep to the budget, and leave the middle of the gap's range within its need.
+fn bounds_for(sheet: Sheet, limits: Limits, need: Need) -> Bounds {
+  Bounds {
+    max_cost: sheet.budget.map(budget => budget - sheet.spent()),
+    min_drift: need.at_least.map(least => least * 2 - limits.low - limits.high),
+    max_drift: need.at_most.map(most => most * 2 - limits.low - limits.high),
+  }
 }
 
 // Those with the best value for money come first.

@@ -1,5 +1,5 @@
 #!/usr/bin/env python3
-"""Accepts a suggestion in the built program, $PROGRAM, on a sheet far larger than a real one.
+"""Accepts suggestions in the built program, $PROGRAM, on a sheet far larger than a real one.
 
 The prices and tolerances are irregular, which is the search's hardest case. The sheet that's saved
 is then checked with Python's exact numbers.
@@ -74,31 +74,52 @@ def run(keys):
     assert program.wait() == 0
 
 
+def accept_first_suggestion(least, most):
+    """Returns the overall gap's worst case afterward. All of these sizes are in micrometers."""
+    overall = gap("overall", 0, DIMENSIONS, {"at_least": least / 1000, "at_most": most / 1000})
+    sheet = {
+        "dimensions": dimensions,
+        "gaps": [overall] + other_gaps,
+        "bought_in": bought_in,
+        "budget": BUDGET,
+    }
+    with open("big.json", "w") as file:
+        json.dump(sheet, file)
+    with open("big.json") as file:
+        before = json.load(file, parse_float=Decimal)["dimensions"]
+
+    started = time.monotonic()
+    run(b"s\rq")
+    print(f"opened, searched and saved in {time.monotonic() - started:.1f} s")
+
+    with open("big.json") as file:
+        after = json.load(file, parse_float=Decimal)["dimensions"]
+    assert len(after) == len(before)
+    spent = 0
+    for old, new in zip(before, after):
+        if new != old:
+            assert old["part"] not in bought_in and {**new, "tolerance": old["tolerance"]} == old
+            quotes = [each for each in old["offers"] if each["tolerance"] == new["tolerance"]]
+            spent += min(each["price"] for each in quotes)
+    assert 0 < spent <= BUDGET, spent
+    return worst_case(after)
+
+
 dimensions = [dimension(index) for index in range(DIMENSIONS)]
-low, high = worst_case(dimensions)
-least, most = low + 30 * DIMENSIONS, high - 30 * DIMENSIONS
-gaps = [gap("overall", 0, DIMENSIONS, {"at_least": least / 1000, "at_most": most / 1000})]
-for index in range(1, GAPS):
-    gaps.append(gap(f"gap {index}", *rng.sample(range(DIMENSIONS), 2), {"at_least": 0}))
+other_gaps = [
+    gap(f"gap {index}", *rng.sample(range(DIMENSIONS), 2), {"at_least": 0})
+    for index in range(1, GAPS)
+]
 bought_in = [f"part {index}" for index in range(0, DIMENSIONS // 4, 5)]
-with open("big.json", "w") as file:
-    sheet = {"dimensions": dimensions, "gaps": gaps, "bought_in": bought_in, "budget": BUDGET}
-    json.dump(sheet, file)
-with open("big.json") as file:
-    before = json.load(file, parse_float=Decimal)["dimensions"]
+first_low, first_high = worst_case(dimensions)
 
-started = time.monotonic()
-run(b"s\rq")
-print(f"opened, searched and saved in {time.monotonic() - started:.1f} s")
-
-with open("big.json") as file:
-    after = json.load(file, parse_float=Decimal)["dimensions"]
-low, high = worst_case(after)
+least, most = first_low + 30 * DIMENSIONS, first_high - 30 * DIMENSIONS
+low, high = accept_first_suggestion(least, most)
 assert least <= low and high <= most, (low, high)
-assert len(after) == len(before)
-spent = 0
-for old, new in zip(before, after):
-    if new != old:
-        assert old["part"] not in bought_in and {**new, "tolerance": old["tolerance"]} == old
-        spent += min(each["price"] for each in old["offers"] if each["tolerance"] == new["tolerance"])
-assert 0 < spent <= BUDGET, spent
+
+# Nothing cures this one, and the changes that do most for it leave its middle too small.
+least = (first_low + first_high) // 2 + 4 * DIMENSIONS
+most = least + 10 * DIMENSIONS
+low, high = accept_first_suggestion(least, most)
+assert 2 * least <= low + high <= 2 * most, (low, high)
+assert high - low < (first_high - first_low) * 2 / 3, (low, high)
