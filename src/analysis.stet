@@ -44,6 +44,12 @@ pub fn Analysis.figures(self, gap: Size) -> Figures? {
     worst_case.are_safe(figures.limits, @sheet.dimensions, @sheet.gaps[gap])
   }
 
+  // Acceptable parts never jam in a gap that "fits", and never work in one that "never fits".
+  claim if result is some(figures)
+      and figures.limits.verdict(@sheet.gaps[gap].need) returns verdict {
+    worst_case.can_be_trusted(verdict, @sheet.dimensions, @sheet.gaps[gap])
+  }
+
   :one(links) = @findings[gap] else return none
   figures = Figures.of(@sheet, links)
   proof worst_case.exact_limits_are_safe(figures.limits, @sheet.dimensions, links, @sheet.gaps[gap])

@@ -176,6 +176,22 @@ test "a gap can be edited to have only an upper limit" {
   expect screen.contains("Taking 0.08 off the nominal gap")
 }
 
+test "the advice on a nominal size can be followed, and is only given where it's of use" {
+  (wrong, advice, mended) = each(
+    ("0.5", "Adding 0.60 to the nominal gap", "1.1"),
+    ("3", "Taking 1.10 off the nominal gap", "1.9"),
+  )
+  var app = App.new(Sheet {})
+  screen = type_into(edit app, "2apin\ta\tb\t{wrong}\t0.1\r1aplay\ta\tb\t1\t2\r")
+  expect screen.contains("never fits") and screen.contains(advice)
+
+  fitting = type_into(edit app, "2e\t\t\t{clear}{mended}\r1")
+  expect fitting.contains("0 fits") and not fitting.contains("nominal gap")
+
+  too_wide = type_into(edit app, "2e\t\t\t\t{clear}0.51\r1")
+  expect too_wide.contains("can be") and not too_wide.contains("nominal gap")
+}
+
 test "a price says if it's in use, or can't be reached by tightening" {
   expect valve_after("s\r2").contains("±0.05 for 1.20 (in use), ±0.02 for 3.80")
   expect valve_after("2e{down.repeat(4)}{clear}+0.1/0\r")
