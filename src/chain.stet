@@ -34,23 +34,62 @@ pub fn is_route(dimensions: [Dimension], links: [Link], gap: Gap) -> Bool {
     }
 }
 
-// A gap's one chain uses no dimension twice, and there's no way around any of them. That competing
-// chains really compete is left to the tests.
+// A chain is a route that never comes back to a surface.
+pub spec fn is_chain(dimensions: [Dimension], links: [Link], gap: Gap) -> Bool {
+  is_route(dimensions, links, gap) and every k in 0..links.size {
+    every j in 0..=k {
+      links[j].start(dimensions).key != links[k].end(dimensions).key
+    }
+  }
+}
+
+pub spec fn crosses(links: [Link], index: Size) -> Bool {
+  any link in links { link.index == index }
+}
+
+pub spec fn has_no_repeats(links: [Link]) -> Bool {
+  every k in 0..links.size {
+    every j in 0..k { links[j].index != links[k].index }
+  }
+}
+
+// A gap's one chain uses no dimension twice, and there's no way around any of them. Each of two
+// chains that compete has a dimension that the other does without.
 pub spec fn is_right(dimensions: [Dimension], gap: Gap, finding: Finding) -> Bool {
   match finding {
-    :one(links) => is_route(dimensions, links, gap)
-      and every k in 0..links.size {
-        every j in 0..k { links[j].index != links[k].index }
-      }
+    :one(links) => is_chain(dimensions, links, gap)
+      and has_no_repeats(links)
       and every route: List<Link> {
         if is_route(dimensions, route, gap) {
-          every link in links {
-            any step in route { step.index == link.index }
-          }
+          every link in links { crosses(route, link.index) }
         }
       }
     :missing => every route: List<Link> { not is_route(dimensions, route, gap) }
-    :competing(_, _) => true
+    :competing(links, rival) => is_chain(dimensions, links, gap)
+      and is_chain(dimensions, rival, gap)
+      and (any link in links { not crosses(rival, link.index) })
+      and (any link in rival { not crosses(links, link.index) })
+  }
+}
+
+// A gap that has just one chain gets that chain, and is never flagged.
+pub proof fn only_one_finding_is_right(
+  dimensions: [Dimension],
+  gap: Gap,
+  links: List<Link>,
+  other: Finding,
+) {
+  require is_right(dimensions, gap, :one(links)), is_right(dimensions, gap, other)
+
+  claim other == :one(links)
+
+  match other {
+    :one(again) => is_the_only_chain(dimensions, gap, links, again)
+    :missing => {}
+    :competing(first, second) => {
+      is_the_only_chain(dimensions, gap, links, first)
+      is_the_only_chain(dimensions, gap, links, second)
+    }
   }
 }
 
@@ -106,7 +145,7 @@ fn find(dimensions: [Dimension], exits: Exits, gap: Gap) -> Finding {
 
   links = route_to(dimensions, arrivals, gap.to.key)
   match look_for_rival(dimensions, exits, links) {
-    :found(rival) => :competing(links, rival)
+    :found(rival) => checked_rivals(dimensions, gap, links, rival)
     :ruled_out(zones) => checked_chain(dimensions, gap, links, zones)
   }
 }

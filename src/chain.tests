@@ -78,3 +78,11 @@ test "the check refuses a chain that has a rival, or a break" {
   expect not zones.are_sealed(drawn + [dimension("pin tip lid 1 0")], links, play)
   expect not is_route(drawn, [minus(1), minus(0)], play)
 }
+
+test "the check refuses a rival that's the same chain, has a break or goes around a loop" {
+  drawn = dimensions(stack + ["body floor lid 30 0"])
+  (depth, links) = (gap("floor", "shoulder", 0, none), [plus(1)])
+  expect is_rival(drawn, gap("floor", "lid", 0, none), [plus(3)], [plus(0)])
+  wrong = each<List<Link>>([plus(1)], [plus(0)], [plus(0), minus(3), plus(1)], [plus(9)], [])
+  expect not is_rival(drawn, depth, wrong, links)
+}

@@ -88,3 +88,83 @@ fn checked_chain(
   proof routes_cross_every_border(dimensions, links, gap, zones)
   :one(links)
 }
+
+fn never_comes_back(dimensions: [Dimension], route: [Link], gap: Gap) -> Bool {
+  proved require is_route(dimensions, route, gap)
+
+  claim if result { is_chain(dimensions, route, gap) }
+
+  var left = Set<Text>()
+  for at, link in route {
+    invariant every j in 0..at { left.has(route[j].start(dimensions).key) }
+    invariant every k in 0..at {
+      every j in 0..=k {
+        route[j].start(dimensions).key != route[k].end(dimensions).key
+      }
+    }
+
+    left.add(link.start(dimensions).key)
+    if left.has(link.end(dimensions).key) { return false }
+  }
+
+  true
+}
+
+fn is_rival(dimensions: [Dimension], gap: Gap, rival: [Link], other: [Link]) -> Bool {
+  claim if result { is_chain(dimensions, rival, gap) }
+  claim if result {
+    any link in rival { not crosses(other, link.index) }
+  }
+
+  crossed = Set.of(other.map(link => link.index))
+  is_route(dimensions, rival, gap)
+    and never_comes_back(dimensions, rival, gap)
+    and rival.any(link => not crossed.has(link.index))
+}
+
+fn checked_rivals(
+  dimensions: [Dimension],
+  gap: Gap,
+  take links: List<Link>,
+  take rival: List<Link>,
+) -> Finding {
+  claim is_right(dimensions, gap, result)
+
+  if not is_rival(dimensions, gap, links, rival) or not is_rival(dimensions, gap, rival, links) {
+    panic("the search gave chains that don't compete")
+  }
+
+  :competing(links, rival)
+}
+
+proof fn is_the_only_chain(
+  dimensions: [Dimension],
+  gap: Gap,
+  links: List<Link>,
+  other: List<Link>,
+) {
+  require is_right(dimensions, gap, :one(links)), is_chain(dimensions, other, gap)
+
+  claim other == links
+
+  starts_alike(dimensions, gap, links, other, links.size)
+}
+
+// The other chain has to cross the next link somewhere, and this is its only visit to that surface.
+proof fn starts_alike(
+  dimensions: [Dimension],
+  gap: Gap,
+  links: [Link],
+  other: [Link],
+  count: Size,
+) {
+  require is_chain(dimensions, links, gap), is_chain(dimensions, other, gap), count <= links.size
+  require has_no_repeats(links), every link in links { crosses(other, link.index) }
+
+  claim count <= other.size and every k in 0..count { other[k] == links[k] }
+
+  if count > 0 {
+    starts_alike(dimensions, gap, links, other, count - 1)
+    prove crosses(other, links[count - 1].index)
+  }
+}
