@@ -84,6 +84,7 @@ spec fn is_accurate(effect: Effect, analysis: Analysis, changed: Sheet) -> Bool 
 
 // Reports on every gap whose chain crosses a part that's changed, even by another dimension.
 pub fn Analysis.effects(self, changes: [Change]) -> List<Effect> {
+  claim succeeds == tighten.can_apply(@sheet, changes)
   claim if succeeds {
     every gap in 0..@findings.size {
       if shares_a_part(@sheet, @findings[gap], changes) {

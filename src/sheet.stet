@@ -22,11 +22,21 @@ pub fn Dimension.largest(self) -> Mm { @nominal + @tolerance.upper }
 
 // The lowest price for this tolerance, or none if it has no price.
 pub fn Dimension.price_of(self, tolerance: Tolerance) -> Price? {
+  claim (result is not none) == @offers.any(offer => offer.tolerance == tolerance)
+  claim if result is some(price) { @offers.has(Offer { tolerance, price }) }
+  claim every offer in @offers {
+    offer.tolerance != tolerance or (result is some(price) and price <= offer.price)
+  }
+
   @offers.filter(offer => offer.tolerance == tolerance).map(offer => offer.price).min()
 }
 
 // A tolerance that has no price is ordinary machining, and costs nothing extra.
-pub fn Dimension.price(self) -> Price { @price_of(@tolerance) else 0 }
+pub fn Dimension.price(self) -> Price {
+  claim result.units == cents_for(@offers, @tolerance)
+
+  @price_of(@tolerance) else 0
+}
 
 // The sizes at which a gap works, including the limits themselves.
 pub data Need { at_least: Length?, at_most: Length? }
@@ -77,7 +87,20 @@ pub fn Sheet.replace_dimension(edit self, index: Size, dimension: Dimension) {
   @dimensions[index] = dimension
 }
 
-pub fn Sheet.spent(self) -> Money { @dimensions.sum(dimension => Money(dimension.price())) }
+// What it costs to machine a dimension to a tolerance.
+pub spec fn cents_for(offers: [Offer], tolerance: Tolerance) -> Int {
+  offers.filter(offer => offer.tolerance == tolerance).map(offer => offer.price.units).min() else 0
+}
+
+pub spec fn total_cents(dimensions: [Dimension]) -> Int {
+  dimensions.sum(dimension => cents_for(dimension.offers, dimension.tolerance))
+}
+
+pub fn Sheet.spent(self) -> Money {
+  claim result.units == total_cents(@dimensions)
+
+  @dimensions.sum(dimension => Money(dimension.price()))
+}
 
 // The decimals that show the smallest unit in any length here, and at least two.
 pub fn Sheet.places(self) -> Size {

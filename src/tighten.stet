@@ -1,5 +1,5 @@
 // The one way that a suggestion changes a sheet, both to preview it and to accept it.
-import ./sheet { Dimension, Sheet }
+import ./sheet { Dimension, Sheet, total_cents }
 import ./units { Money, Tolerance }
 
 // A new tolerance for the dimension at this index.
@@ -8,7 +8,18 @@ pub data Change { index: Size, tolerance: Tolerance }
 pub type Refusal = not_allowed | over_budget
 
 // A change has to be to a part that the workshop makes, and to a finer tolerance that has a price.
+pub spec fn is_permitted(sheet: Sheet, change: Change) -> Bool {
+  dimension = sheet.dimensions.get(change.index) else return false
+  (every part in sheet.bought_in { part.key != dimension.part.key })
+    and (any offer in dimension.offers { offer.tolerance == change.tolerance })
+    and change.tolerance != dimension.tolerance
+    and dimension.tolerance.lower <= change.tolerance.lower
+    and change.tolerance.upper <= dimension.tolerance.upper
+}
+
 pub fn is_allowed(sheet: Sheet, change: Change) -> Bool {
+  claim result == is_permitted(sheet, change)
+
   dimension = sheet.dimensions.get(change.index) else return false
   not sheet.is_bought_in(dimension.part)
     and change.tolerance.is_finer_than(dimension.tolerance)
@@ -27,7 +38,35 @@ pub spec fn is_narrowed(before: Dimension, after: Dimension) -> Bool {
     and after.tolerance.upper <= before.tolerance.upper
 }
 
+// The dimensions once each of these changes has been made, in order.
+pub spec fn tightened(dimensions: [Dimension], changes: [Change]) -> [Dimension] {
+  claim result.size == dimensions.size
+
+  last = changes.last() else return dimensions
+  before = tightened(dimensions, changes[..changes.size - 1])
+  dimension = before.get(last.index) else return before
+  before.with_item_at(last.index, Dimension { ..dimension, tolerance: last.tolerance })
+}
+
+pub spec fn can_apply(sheet: Sheet, changes: [Change]) -> Bool {
+  cents = total_cents(tightened(sheet.dimensions, changes))
+  cents <= (sheet.budget?.units else cents)
+    and every change in changes { is_permitted(sheet, change) }
+}
+
 pub fn apply(sheet: Sheet, changes: [Change]) -> Sheet {
+  // Changes that are permitted and affordable are never refused.
+  claim succeeds == can_apply(sheet, changes)
+  claim if succeeds { result.dimensions == tightened(sheet.dimensions, changes) }
+
+  // Each dimension gets the tolerance that was asked for, or the last of them.
+  claim if succeeds {
+    every k, change in changes {
+      result.dimensions[change.index].tolerance == change.tolerance
+        or any later in k + 1..changes.size { changes[later].index == change.index }
+    }
+  }
+
   // Only tolerances change, and none gets wider.
   claim if succeeds { result == Sheet { ..sheet, dimensions: result.dimensions } }
   claim if succeeds { result.dimensions.size == sheet.dimensions.size }
@@ -55,7 +94,9 @@ pub fn apply(sheet: Sheet, changes: [Change]) -> Sheet {
   claim if succeeds and sheet.budget is some(budget) { result.spent() <= budget }
 
   var after = copy sheet
-  for change in changes {
+  for at, change in changes {
+    invariant after.dimensions == tightened(sheet.dimensions, changes[..at])
+
     if not is_allowed(sheet, change) { fail Refusal.not_allowed }
     after.dimensions[change.index].tolerance = change.tolerance
   }
