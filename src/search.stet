@@ -2,6 +2,8 @@
 // goals, one for each of the gap's limits, so taking the best value first isn't always cheapest.
 //
 // The search adds one dimension at a time, and keeps only the plans that no other plan beats.
+part proofs/search
+
 import ./tighten { Change }
 import ./units { Mm, Money }
 import ./worst_case { Excess }
@@ -10,6 +12,30 @@ const default_max_plans = 500_000
 
 // The cost is below zero if the finer tolerance is quoted for less than the present one.
 pub data Upgrade { change: Change, cost: Money, raises_low: Mm, lowers_high: Mm }
+  where raises_low >= 0 and lowers_high >= 0
+
+// Whether `taken` has at most one upgrade from each of the choices, in their order.
+pub spec fn is_selection(taken: [Upgrade], choices: [List<Upgrade>]) -> Bool {
+  claim if result { taken.size <= choices.size }
+
+  upgrades = choices.last() else return taken.is_empty()
+  earlier = choices[..choices.size - 1]
+  is_selection(taken, earlier)
+    or (taken.last() is some(last)
+      and upgrades.has(last)
+      and is_selection(taken[..taken.size - 1], earlier))
+}
+
+// What some upgrades add up to, in cents and nanometers.
+pub spec data Totals { cost: Int, raises_low: Int, lowers_high: Int }
+
+pub spec fn totals(taken: [Upgrade]) -> Totals {
+  Totals {
+    cost: taken.sum(upgrade => upgrade.cost.units),
+    raises_low: taken.sum(upgrade => upgrade.raises_low.units),
+    lowers_high: taken.sum(upgrade => upgrade.lowers_high.units),
+  }
+}
 
 pub fn Upgrade.leaves(self, excess: Excess) -> Excess {
   Excess { under: max(excess.under - @raises_low, 0), over: max(excess.over - @lowers_high, 0) }
@@ -34,12 +60,16 @@ type Plans {
 }
 
 fn Plans.upgrades(self, plan: Plan) -> List<Upgrade> {
-  claim every upgrade in result {
-    any step in @steps { step.upgrade == upgrade }
-  }
+  proved require are_linked(@steps), is_before(plan.last_step, @steps.size)
+
+  claim result == trail(@steps, plan.last_step)
 
   var upgrades = List<Upgrade>(), next = plan.last_step
   while next is some(at) {
+    invariant is_before(next, @steps.size)
+    invariant trail(@steps, next) + upgrades.reversed() == trail(@steps, plan.last_step)
+
+    proof later_steps_are_ignored(@steps[..at], @steps, @steps[at].previous)
     upgrades.push(@steps[at].upgrade)
     next = @steps[at].previous
   }
@@ -49,6 +79,12 @@ fn Plans.upgrades(self, plan: Plan) -> List<Upgrade> {
 
 // What a plan may cost, and where it may leave the middle of the gap's range. None is no limit.
 pub data Bounds { max_cost: Money?, min_drift: Mm?, max_drift: Mm? }
+
+pub spec fn Bounds.contain(self, sums: Totals) -> Bool {
+  drift = sums.raises_low - sums.lowers_high
+  sums.cost <= (@max_cost?.units else sums.cost)
+    and (@min_drift?.units else drift) <= drift <= (@max_drift?.units else drift)
+}
 
 fn Bounds.can_afford(self, plan: Plan) -> Bool { plan.cost <= (@max_cost else plan.cost) }
 
@@ -97,10 +133,10 @@ pub fn closest(
   bounds: Bounds,
   max_plans: Size = default_max_plans,
 ) -> Outcome {
+  proved require excess.under >= 0 and excess.over >= 0
+
   claim if result.closest is some(taken) {
-    every upgrade in taken {
-      any upgrades in choices { upgrades.has(upgrade) }
-    }
+    is_selection(taken, choices) and bounds.contain(totals(taken))
   }
 
   free = plans(choices, excess, max_plans: max_plans)
@@ -132,14 +168,18 @@ fn plans(
   bounds: Bounds? = none,
   max_plans: Size = default_max_plans,
 ) -> Plans {
-  claim every step in result.steps {
-    any upgrades in choices { upgrades.has(step.upgrade) }
-  }
+  proved require excess.under >= 0 and excess.over >= 0
+
+  claim are_linked(result.steps)
+  claim every plan in result.best { is_real(plan, result.steps, choices, excess) }
 
   bounds_after = bounds.map(last => last.after_each(choices))
   var best: List<Plan> = [Plan { cost: 0, excess, drift: 0, last_step: none }]
   var steps = List<Step>(), is_exhaustive = true
   for at, upgrades in choices {
+    invariant are_linked(steps)
+    invariant every plan in best { is_real(plan, steps, choices[..at], excess) }
+
     all = candidates(best, upgrades)
     var kept = if bounds_after is some(each) {
       unbeaten_within(all, each[at])
@@ -148,27 +188,48 @@ fn plans(
     }
 
     while kept.size > max(max_plans / choices.size, 2) {
+      invariant every each in kept { follows(each, best, upgrades) }
+
       kept = thinned(kept)
       is_exhaustive = false
     }
 
-    best.clear()
-    for candidate in kept {
-      var plan = candidate.plan
-      if candidate.choice is some(choice) {
-        steps.push(Step { upgrade: upgrades[choice], previous: plan.last_step })
-        plan.last_step = steps.size - 1
-      }
-
-      best.push(plan)
+    spec (earlier, known) = (best, steps)
+    best = recorded(kept, upgrades, edit steps)
+    prove every k in 0..best.size { is_real(best[k], steps, choices[..at + 1], excess) } by {
+      stays_real(kept[k], best[k], earlier, known, steps, choices[..at + 1], excess)
     }
   }
 
   Plans { best, is_exhaustive, steps }
 }
 
+// Makes the candidates into plans, with a new step for each that takes an upgrade.
+fn recorded(kept: [Candidate], upgrades: [Upgrade], edit steps: List<Step>) -> List<Plan> {
+  claim (old steps).is_prefix_of(steps) and result.size == kept.size
+  claim every k in 0..kept.size { is_recorded(kept[k], result[k], upgrades, steps) }
+  claim every i in (old steps).size..steps.size {
+    any candidate in kept { steps[i].previous == candidate.plan.last_step }
+  }
+
+  var plans = List<Plan>()
+  for candidate in kept {
+    var plan = candidate.plan
+    if candidate.choice is some(choice) {
+      steps.push(Step { upgrade: upgrades[choice], previous: plan.last_step })
+      plan.last_step = steps.size - 1
+    }
+
+    plans.push(plan)
+  }
+
+  plans
+}
+
 // Those that take nothing come first, so that they win a tie.
 fn candidates(plans: [Plan], upgrades: [Upgrade]) -> List<Candidate> {
+  claim every candidate in result { follows(candidate, plans, upgrades) }
+
   var all = plans.map(plan => Candidate { plan, choice: none })
   for choice, upgrade in upgrades {
     for plan in plans {
@@ -183,6 +244,8 @@ fn candidates(plans: [Plan], upgrades: [Upgrade]) -> List<Candidate> {
 
 // Drops each candidate for which another costs no more, and leaves no more excess on either side.
 fn unbeaten(take all: List<Candidate>) -> List<Candidate> {
+  claim every candidate in result { (old all).has(candidate) }
+
   all.sort_by(each => (each.plan.cost, each.plan.excess.under, each.plan.excess.over))
 
   // The least excesses of the cheaper plans. Along it, `under` rises and `over` falls.
@@ -205,6 +268,8 @@ fn unbeaten(take all: List<Candidate>) -> List<Candidate> {
 // Here a candidate can only be beaten by one with the same drift, since whatever keeps one of those
 // within the bounds does so for the other too.
 fn unbeaten_within(take all: List<Candidate>, bounds: Bounds) -> List<Candidate> {
+  claim every candidate in result { (old all).has(candidate) }
+
   all.retain(each => bounds.allow(each.plan))
   all.sort_by(each => each.plan.drift)
   kept = all.chunks_by(each => each.plan.drift).flat_map(alike => unbeaten(alike))
@@ -213,5 +278,7 @@ fn unbeaten_within(take all: List<Candidate>, bounds: Bounds) -> List<Candidate>
 
 // Keeps the cheapest, and of each two that follow it, the one that leaves less excess.
 fn thinned(all: [Candidate]) -> List<Candidate> {
+  claim every candidate in result { all.has(candidate) }
+
   all[..1] + all[1..].chunks(2).filter_map(pair => pair.min_by(each => each.plan.excess.total()))
 }

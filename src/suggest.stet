@@ -1,10 +1,12 @@
 // Says which tolerances are worth tightening to make one gap fit in the worst case.
+part proofs/suggest
+
 import ./chain { Link }
-import ./search { Bounds, Upgrade }
-import ./sheet { Need, Sheet }
-import ./tighten { Change }
+import ./search { Bounds, Upgrade, is_selection, totals }
+import ./sheet { Dimension, Need, Sheet, cents_for, total_cents }
+import ./tighten { Change, tightened }
 import ./units { Mm, Money }
-import ./worst_case { Limits }
+import ./worst_case { Limits, highest, lowest, outside }
 
 pub type Kind =
   // The cheapest changes that make the gap fit.
@@ -34,22 +36,60 @@ spec fn spares_bought_in(sheet: Sheet, suggestion: Suggestion) -> Bool {
   every change in suggestion.changes { is_made_here(sheet, change) }
 }
 
+// What these changes add to the cost of an assembly, in cents.
+pub spec fn cost_of(changes: [Change], sheet: Sheet) -> Int {
+  total_cents(tightened(sheet.dimensions, changes)) - total_cents(sheet.dimensions)
+}
+
+// How far the worst case is outside the need after these changes, in nanometers.
+pub spec fn excess_after(changes: [Change], sheet: Sheet, links: [Link], need: Need) -> Int {
+  after = tightened(sheet.dimensions, changes)
+  outside(lowest(after, links), highest(after, links), need)
+}
+
+// Whether these changes would be accepted, bring the gap closer, and leave its middle in its need.
+pub spec fn are_helpful(changes: [Change], sheet: Sheet, links: [Link], need: Need) -> Bool {
+  after = tightened(sheet.dimensions, changes)
+  twice_middle = lowest(after, links) + highest(after, links)
+  tighten.can_apply(sheet, changes)
+    and excess_after(changes, sheet, links, need) < excess_after([], sheet, links, need)
+    and (if need.at_least is some(least) { 2 * least.units <= twice_middle } else { true })
+    and (if need.at_most is some(most) { twice_middle <= 2 * most.units } else { true })
+}
+
+pub spec fn Suggestion.is_as_shown(self, sheet: Sheet, links: [Link], need: Need) -> Bool {
+  are_helpful(@changes, sheet, links, need)
+    and @cost.units == cost_of(@changes, sheet)
+    and @excess.units == excess_after(@changes, sheet, links, need)
+    and match @kind {
+      :cure => @excess == 0
+      :closest => @excess > 0
+      :single => @changes.size == 1
+    }
+}
+
 pub fn advise(sheet: Sheet, links: [Link], need: Need) -> Advice {
+  proved require chain.has_no_repeats(links)
+
+  // Each suggestion can be accepted, and then costs and does just what it says.
+  claim every suggestion in result.suggestions { suggestion.is_as_shown(sheet, links, need) }
+
   // No suggestion names a dimension of a bought-in part.
   claim every suggestion in result.suggestions { spares_bought_in(sheet, suggestion) }
 
   limits = worst_case.limits(sheet.dimensions, links)
-  choices = links.map(link => upgrades_of(sheet, link)).filter(upgrades => not upgrades.is_empty())
+  choices = links.map(link => upgrades_of(sheet, link))
+  priced = choices.filter(upgrades => not upgrades.is_empty())
+  found = search.closest(priced, limits.excess(need), bounds_for(sheet, limits, need))
 
-  found = search.closest(choices, limits.excess(need), bounds_for(sheet, limits, need))
-
-  var suggestions = single_changes(sheet, choices, limits, need)
-  if found.closest is some(upgrades) and consider(:closest, upgrades, limits, need) is some(best) {
-    suggestions.retain(single => single.changes != best.changes)
-    suggestions.insert(0, Suggestion {
-      ..best,
-      kind: if best.excess == 0 { :cure } else { :closest },
-    })
+  var suggestions = single_changes(sheet, links, choices, limits, need)
+  if found.closest is some(taken) {
+    proof empty_choices_are_ignored(taken, choices)
+    proof selection_adds_up(taken, sheet, links, choices, links.size)
+    if consider(taken, limits, need) is some(plan) {
+      suggestions.retain(single => single.changes != plan.changes)
+      suggestions.insert(0, plan)
+    }
   }
 
   Advice { suggestions, cure_cost: found.cure_cost, is_exhaustive: found.is_exhaustive }
@@ -67,22 +107,33 @@ fn bounds_for(sheet: Sheet, limits: Limits, need: Need) -> Bounds {
 // Those with the best value for money come first.
 fn single_changes(
   sheet: Sheet,
+  links: [Link],
   choices: [List<Upgrade>],
   limits: Limits,
   need: Need,
 ) -> List<Suggestion> {
-  proved require every upgrades in choices {
-    every each in upgrades { is_made_here(sheet, each.change) }
-  }
+  proved require chain.has_no_repeats(links), are_choices(choices, sheet, links)
+  proved require worst_case.are_exact(limits, sheet.dimensions, links)
 
-  claim every suggestion in result { spares_bought_in(sheet, suggestion) }
+  claim every suggestion in result { suggestion.is_as_shown(sheet, links, need) }
 
   (spent, excess) = (sheet.spent(), limits.excess(need).total())
   var singles = List<Suggestion>()
-  for upgrades in choices {
+  for at, upgrades in choices {
+    invariant every single in singles { single.is_as_shown(sheet, links, need) }
+
     for upgrade in upgrades {
+      invariant every single in singles { single.is_as_shown(sheet, links, need) }
+
       if not tighten.is_within_budget(sheet, spent + upgrade.cost) { continue }
-      if consider(:single, [upgrade], limits, need) is some(single) { singles.push(single) }
+      proof one_more_adds_up([], upgrade, sheet, links, at)
+      prove [] + [upgrade] == [upgrade]
+      prove adds_up([upgrade], sheet, links)
+      if consider([upgrade], limits, need) is some(single) {
+        prove single.changes == changes_of([upgrade])
+        prove Suggestion { ..single, kind: :single }.is_as_shown(sheet, links, need)
+        singles.push(Suggestion { ..single, kind: :single })
+      }
     }
   }
 
@@ -90,7 +141,7 @@ fn single_changes(
 }
 
 fn upgrades_of(sheet: Sheet, link: Link) -> List<Upgrade> {
-  claim every upgrade in result { is_made_here(sheet, upgrade.change) }
+  claim every upgrade in result { is_upgrade_of(upgrade, sheet, link) }
 
   dimension = sheet.dimensions[link.index]
   var upgrades = List<Upgrade>()
@@ -114,7 +165,7 @@ fn upgrades_of(sheet: Sheet, link: Link) -> List<Upgrade> {
 
 // Returns none if these upgrades don't help. That includes any that leave the middle of the gap's
 // range outside its need: the worst case looks better, but finer parts only miss more reliably.
-fn consider(kind: Kind, upgrades: [Upgrade], before: Limits, need: Need) -> Suggestion? {
+fn consider(upgrades: [Upgrade], before: Limits, need: Need) -> Suggestion? {
   claim if result is some(found) { found.changes == upgrades.map(upgrade => upgrade.change) }
 
   after = Limits {
@@ -126,5 +177,6 @@ fn consider(kind: Kind, upgrades: [Upgrade], before: Limits, need: Need) -> Sugg
   if excess >= before.excess(need).total() or not after.has_middle_in(need) { return none }
 
   changes = upgrades.map(upgrade => upgrade.change)
+  kind: Kind = if excess == 0 { :cure } else { :closest }
   Suggestion { kind, changes, cost: upgrades.sum(upgrade => upgrade.cost), excess }
 }

@@ -17,11 +17,11 @@ spec fn extremes(dimensions: [Dimension], link: Link) -> (Int, Int) {
   )
 }
 
-spec fn low_end(dimensions: [Dimension], link: Link) -> Int {
+pub spec fn low_end(dimensions: [Dimension], link: Link) -> Int {
   min(extremes(dimensions, link).0, extremes(dimensions, link).1)
 }
 
-spec fn high_end(dimensions: [Dimension], link: Link) -> Int {
+pub spec fn high_end(dimensions: [Dimension], link: Link) -> Int {
   max(extremes(dimensions, link).0, extremes(dimensions, link).1)
 }
 
@@ -35,6 +35,24 @@ pub spec fn highest(dimensions: [Dimension], links: [Link]) -> Int {
 
 pub spec fn are_exact(found: Limits, dimensions: [Dimension], links: [Link]) -> Bool {
   found.low.units == lowest(dimensions, links) and found.high.units == highest(dimensions, links)
+}
+
+pub proof fn one_dimension_changes(
+  before: [Dimension],
+  links: [Link],
+  at: Size,
+  changed: Dimension,
+) {
+  require chain.has_no_repeats(links), at < links.size and links[at].index < before.size
+
+  spec after = before.with_item_at(links[at].index, changed)
+  claim lowest(after, links) - lowest(before, links)
+    == low_end(after, links[at]) - low_end(before, links[at])
+  claim highest(after, links) - highest(before, links)
+    == high_end(after, links[at]) - high_end(before, links[at])
+
+  sum_differs_at(links, at, link => low_end(before, link), link => low_end(after, link))
+  sum_differs_at(links, at, link => high_end(before, link), link => high_end(after, link))
 }
 
 pub fn limits(dimensions: [Dimension], links: [Link]) -> Limits {
@@ -256,7 +274,7 @@ pub proof fn shifting_a_nominal_fits(
   found: Limits,
 ) {
   require at < links.size and links[at].index < before.size
-  require every k in 0..links.size { k == at or links[k].index != links[at].index }
+  require chain.has_no_repeats(links)
   require are_exact(found, before, links), changed.tolerance == before[links[at].index].tolerance
 
   spec growth = changed.nominal.units - before[links[at].index].nominal.units
@@ -265,6 +283,5 @@ pub proof fn shifting_a_nominal_fits(
     works(lowest(after, links), need) and works(highest(after, links), need)
   }
 
-  sum_differs_at(links, at, link => low_end(before, link), link => low_end(after, link))
-  sum_differs_at(links, at, link => high_end(before, link), link => high_end(after, link))
+  one_dimension_changes(before, links, at, changed)
 }
