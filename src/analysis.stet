@@ -17,6 +17,8 @@ pub type Analysis {
   }
 
 pub fn Analysis.new(take sheet: Sheet) -> Analysis {
+  claim result.sheet == old sheet
+
   (findings, places) = (chain.find_all(sheet.dimensions, sheet.gaps), sheet.places())
   Analysis { sheet, findings, places }
 }

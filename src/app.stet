@@ -1,7 +1,7 @@
 // The state of the interface, and what the user can do to it. There are no ports here.
 import ./analysis { Analysis }
 import ./form { Form, Subject }
-import ./sheet { Sheet }
+import ./sheet { Sheet, total_cents }
 import ./suggest { Advice }
 import ./tighten
 import ./worst_case
@@ -12,6 +12,12 @@ pub type Page = gaps | dimensions
 data Past { description: Text, sheet: Frozen<Sheet> }
 
 pub data Advising { gap: Size, advice: Frozen<Advice> }
+
+spec fn Advising.is_up_to_date(self, analysis: Analysis) -> Bool {
+  analysis.findings.get(@gap) is some(:one(links))
+    and analysis.sheet.gaps.get(@gap) is some(gap)
+    and every each in @advice.suggestions { each.is_as_shown(analysis.sheet, links, gap.need) }
+}
 
 // The state is copied for each key, so whatever is large is frozen.
 pub type App {
@@ -32,6 +38,14 @@ pub type App {
   // This is shown until a save succeeds.
   pub save_problem: Text? = none,
 }
+  // The suggestions on the screen are right for the sheet as it is now.
+  claim if @advising is some(open) { open.is_up_to_date(@analysis.value) }
+
+  // No change can slip past the saving, which goes by the revision.
+  claim every method {
+    @revision > old @revision
+      or (@revision == old @revision and @analysis.sheet == old @analysis.sheet)
+  }
 
 pub fn App.new(take sheet: Sheet) -> App { App { analysis: Frozen.of(Analysis.new(sheet)) } }
 
@@ -45,8 +59,14 @@ fn App.show_sheet(edit self, take sheet: Sheet) {
   @revision += 1
 }
 
+// The earlier sheets, oldest first.
+spec fn App.undo_list(self) -> [Sheet] { @history.map(past => past.sheet.value) }
+
 // Every change goes through here, so that it can be undone.
 fn App.change_to(edit self, take sheet: Sheet, description: Str) {
+  claim @sheet() == old sheet
+  claim if @sheet() != old @sheet() { @undo_list() == old @undo_list() + [old @sheet()] }
+
   if sheet == @sheet() { return }
 
   past = Past { description, sheet: Frozen.of(@sheet()) }
@@ -56,6 +76,12 @@ fn App.change_to(edit self, take sheet: Sheet, description: Str) {
 }
 
 pub fn App.undo(edit self) {
+  claim if (old @undo_list()).is_empty() {
+    @sheet() == old @sheet()
+  } else {
+    @undo_list() + [@sheet()] == old @undo_list()
+  }
+
   past = @history.edit_value(history => history.pop()) else {
     @notice = "There's nothing to undo."
     return
@@ -136,9 +162,26 @@ pub fn App.open_suggestions(edit self) {
 pub fn App.close_suggestions(edit self) { @advising = none }
 
 pub fn App.accept_suggestion(edit self) {
+  // The sheet gets the selected changes and no others, for the cost and with the result shown.
+  claim if old @advising is some(open) {
+    (before, after) = (old @sheet(), @sheet())
+    chosen = open.advice.suggestions[old @selected_suggestion]
+    after == Sheet { ..before, dimensions: after.dimensions }
+      and after.dimensions == tighten.tightened(before.dimensions, chosen.changes)
+      and total_cents(after.dimensions) == total_cents(before.dimensions) + chosen.cost.units
+      and (old @analysis).findings[open.gap] is :one(links)
+      and chosen.excess.units == worst_case.outside(
+        worst_case.lowest(after.dimensions, links),
+        worst_case.highest(after.dimensions, links),
+        after.gaps[open.gap].need,
+      )
+  }
+
   open = @advising else return
   suggestion = open.advice.suggestions[@selected_suggestion]
   sheet = tighten.apply(@sheet(), suggestion.changes) catch _ {
+    // A suggestion that's on offer is never refused.
+    prove false
     panic("a suggestion can be applied")
   }
 
