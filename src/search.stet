@@ -37,6 +37,16 @@ pub spec fn totals(taken: [Upgrade]) -> Totals {
   }
 }
 
+pub spec fn Totals.left_of(self, excess: Excess) -> Int {
+  max(excess.under.units - @raises_low, 0) + max(excess.over.units - @lowers_high, 0)
+}
+
+// Whether these leave less of the excess, or else as much for no more money.
+pub spec fn Totals.are_as_good_as(self, other: Totals, excess: Excess) -> Bool {
+  @left_of(excess) < other.left_of(excess)
+    or (@left_of(excess) == other.left_of(excess) and @cost <= other.cost)
+}
+
 pub fn Upgrade.leaves(self, excess: Excess) -> Excess {
   Excess { under: max(excess.under - @raises_low, 0), over: max(excess.over - @lowers_high, 0) }
 }
@@ -94,6 +104,8 @@ fn Bounds.allow(self, plan: Plan) -> Bool {
 
 // The bounds that a plan has to be in already, if one of these upgrades is to bring it into ours.
 fn Bounds.before(self, upgrades: [Upgrade]) -> Bounds {
+  claim result.lead_to(self, upgrades)
+
   var saving: Money = 0, rise: Mm = 0, fall: Mm = 0
   for upgrade in upgrades {
     saving = max(saving, -upgrade.cost)
@@ -110,6 +122,8 @@ fn Bounds.before(self, upgrades: [Upgrade]) -> Bounds {
 
 // The bounds on a plan that has made each choice, and has the later ones still to make.
 fn Bounds.after_each(self, choices: [List<Upgrade>]) -> List<Bounds> {
+  claim are_stages(result, self, choices)
+
   var all = List.filled(choices.size, self)
   for at in reverse 1..choices.size { all[at - 1] = all[at].before(choices[at]) }
   all
@@ -139,11 +153,34 @@ pub fn closest(
     is_selection(taken, choices) and bounds.contain(totals(taken))
   }
 
+  // Unless the search was cut short, nothing within the bounds does better.
+  claim every taken: List<Upgrade> {
+    if result.is_exhaustive and is_selection(taken, choices) and bounds.contain(totals(taken)) {
+      result.closest is some(best) and totals(best).are_as_good_as(totals(taken), excess)
+    }
+  }
+
+  claim every taken: List<Upgrade> {
+    if result.is_exhaustive
+        and is_selection(taken, choices)
+        and totals(taken).left_of(excess) == 0 {
+      result.cure_cost is some(cost) and cost.units <= totals(taken).cost
+    }
+  }
+
+  claim if result.cure_cost is some(cost) {
+    any taken: List<Upgrade> {
+      is_selection(taken, choices)
+        and totals(taken).left_of(excess) == 0
+        and totals(taken).cost == cost.units
+    }
+  }
+
   free = plans(choices, excess, max_plans: max_plans)
   allowed = closest_of(free.best.filter(plan => bounds.allow(plan)))
   var outcome = Outcome {
     closest: allowed.map(plan => free.upgrades(plan)),
-    cure_cost: free.best.first_where(plan => plan.excess.total() == 0)?.cost,
+    cure_cost: closest_of(free.best.filter(plan => plan.excess.total() == 0))?.cost,
     is_exhaustive: free.is_exhaustive,
   }
 
@@ -159,7 +196,12 @@ pub fn closest(
 
 fn Plan.rank(self) -> (Mm, Money) { (@excess.total(), @cost) }
 
-fn closest_of(plans: [Plan]) -> Plan? { plans.min_by(plan => plan.rank()) }
+fn closest_of(plans: [Plan]) -> Plan? {
+  claim if result is some(best) { plans.has(best) }
+  claim every plan in plans { result is some(best) and best.is_as_good_as(plan) }
+
+  plans.min_by(plan => plan.rank())
+}
 
 // `choices` has the upgrades of each dimension. `max_plans` is shared among the dimensions.
 fn plans(
@@ -172,6 +214,7 @@ fn plans(
 
   claim are_linked(result.steps)
   claim every plan in result.best { is_real(plan, result.steps, choices, excess) }
+  claim if result.is_exhaustive { miss_nothing(result.best, choices, excess, bounds) }
 
   bounds_after = bounds.map(last => last.after_each(choices))
   var best: List<Plan> = [Plan { cost: 0, excess, drift: 0, last_step: none }]
@@ -179,16 +222,22 @@ fn plans(
   for at, upgrades in choices {
     invariant are_linked(steps)
     invariant every plan in best { is_real(plan, steps, choices[..at], excess) }
+    invariant if is_exhaustive {
+      miss_nothing(best, choices[..at], excess, stage(bounds_after, at))
+    }
 
     all = candidates(best, upgrades)
+    spec (offered, was_exhaustive) = (all, is_exhaustive)
     var kept = if bounds_after is some(each) {
       unbeaten_within(all, each[at])
     } else {
       unbeaten(all)
     }
 
+    spec whole = kept
     while kept.size > max(max_plans / choices.size, 2) {
       invariant every each in kept { follows(each, best, upgrades) }
+      invariant if is_exhaustive { was_exhaustive and kept == whole }
 
       kept = thinned(kept)
       is_exhaustive = false
@@ -198,6 +247,25 @@ fn plans(
     best = recorded(kept, upgrades, edit steps)
     prove every k in 0..best.size { is_real(best[k], steps, choices[..at + 1], excess) } by {
       stays_real(kept[k], best[k], earlier, known, steps, choices[..at + 1], excess)
+    }
+
+    prove if is_exhaustive {
+      miss_nothing(best, choices[..at + 1], excess, stage(bounds_after, at + 1))
+    } by {
+      prove every k in 0..kept.size { best[k].beats(kept[k].plan, true) }
+      prove every candidate in kept {
+        any plan in best { plan.beats(candidate.plan, true) }
+      }
+
+      still_miss_nothing(
+        earlier,
+        offered,
+        best,
+        choices[..at + 1],
+        excess,
+        stage(bounds_after, at),
+        stage(bounds_after, at + 1),
+      )
     }
   }
 
@@ -229,10 +297,18 @@ fn recorded(kept: [Candidate], upgrades: [Upgrade], edit steps: List<Step>) -> L
 // Those that take nothing come first, so that they win a tie.
 fn candidates(plans: [Plan], upgrades: [Upgrade]) -> List<Candidate> {
   claim every candidate in result { follows(candidate, plans, upgrades) }
+  claim tries_everything(result, plans, upgrades)
 
   var all = plans.map(plan => Candidate { plan, choice: none })
   for choice, upgrade in upgrades {
-    for plan in plans {
+    invariant tries_everything(all, plans, upgrades[..choice])
+
+    for at, plan in plans {
+      invariant tries_everything(all, plans, upgrades[..choice])
+      invariant every k in 0..at {
+        any each in all { each.plan.is_upgraded(plans[k], upgrade) }
+      }
+
       (cost, excess) = (plan.cost + upgrade.cost, upgrade.leaves(plan.excess))
       drift = plan.drift + upgrade.drift()
       all.push(Candidate { plan: Plan { ..plan, cost, excess, drift }, choice })
@@ -245,12 +321,27 @@ fn candidates(plans: [Plan], upgrades: [Upgrade]) -> List<Candidate> {
 // Drops each candidate for which another costs no more, and leaves no more excess on either side.
 fn unbeaten(take all: List<Candidate>) -> List<Candidate> {
   claim every candidate in result { (old all).has(candidate) }
+  claim every candidate in old all {
+    any each in result { each.plan.beats(candidate.plan, false) }
+  }
 
   all.sort_by(each => (each.plan.cost, each.plan.excess.under, each.plan.excess.over))
 
   // The least excesses of the cheaper plans. Along it, `under` rises and `over` falls.
   var frontier = List<Excess>(), kept = List<Candidate>()
-  for candidate in all {
+  for at, candidate in all {
+    invariant every least in frontier {
+      any each in kept { each.plan.excess == least }
+    }
+
+    invariant every each in kept {
+      any k in 0..at { all[k] == each }
+    }
+
+    invariant every k in 0..at {
+      any each in kept { each.plan.beats(all[k].plan, false) }
+    }
+
     excess = candidate.plan.excess
     after = frontier.partition_point(each => each.under <= excess.under)
     if after > 0 and frontier[after - 1].over <= excess.over { continue }
@@ -269,10 +360,26 @@ fn unbeaten(take all: List<Candidate>) -> List<Candidate> {
 // within the bounds does so for the other too.
 fn unbeaten_within(take all: List<Candidate>, bounds: Bounds) -> List<Candidate> {
   claim every candidate in result { (old all).has(candidate) }
+  claim every candidate in old all {
+    if bounds.has_room_for(candidate.plan) {
+      any each in result { each.plan.beats(candidate.plan, true) }
+    }
+  }
 
   all.retain(each => bounds.allow(each.plan))
-  all.sort_by(each => each.plan.drift)
-  kept = all.chunks_by(each => each.plan.drift).flat_map(alike => unbeaten(alike))
+  groups = all.group_by(each => each.plan.drift)
+  var kept = List<Candidate>()
+  for drift, alike in groups {
+    invariant every each in kept { all.has(each) }
+    invariant every candidate in all {
+      _rest.has(candidate.plan.drift) or any each in kept { each.plan.beats(candidate.plan, true) }
+    }
+
+    prove every each in alike { each.plan.drift == drift and all.has(each) }
+    prove every each in all { each.plan.drift != drift or alike.has(each) }
+    kept.append(unbeaten(alike))
+  }
+
   kept.sorted_by(each => each.plan.cost)
 }
 

@@ -80,3 +80,127 @@ proof fn stays_real(
       == trail(known, candidate.plan.last_step) + [steps[at].upgrade]
   }
 }
+
+spec fn Plan.beats(self, other: Plan, needs_same_drift: Bool) -> Bool {
+  @cost <= other.cost
+    and @excess.under <= other.excess.under
+    and @excess.over <= other.excess.over
+    and (@drift == other.drift or not needs_same_drift)
+}
+
+spec fn Plan.is_as_good_as(self, other: Plan) -> Bool {
+  left = @excess.under.units + @excess.over.units
+  other_left = other.excess.under.units + other.excess.over.units
+  left < other_left or (left == other_left and @cost <= other.cost)
+}
+
+spec fn Plan.matches(self, sums: Totals, excess: Excess, needs_same_drift: Bool) -> Bool {
+  @cost.units <= sums.cost
+    and @excess.under.units <= max(excess.under.units - sums.raises_low, 0)
+    and @excess.over.units <= max(excess.over.units - sums.lowers_high, 0)
+    and (@drift.units == sums.raises_low - sums.lowers_high or not needs_same_drift)
+}
+
+spec fn Bounds.has_room_for(self, plan: Plan) -> Bool {
+  plan.cost <= (@max_cost else plan.cost)
+    and (@min_drift else plan.drift) <= plan.drift <= (@max_drift else plan.drift)
+}
+
+spec fn fits_in(sums: Totals, bounds: Bounds?) -> Bool {
+  if bounds is some(limits) { limits.contain(sums) } else { true }
+}
+
+// Whether every selection that's within the bounds has a plan that does at least as well.
+spec fn miss_nothing(
+  plans: [Plan],
+  choices: [List<Upgrade>],
+  excess: Excess,
+  bounds: Bounds?,
+) -> Bool {
+  every taken: List<Upgrade> {
+    if is_selection(taken, choices) and fits_in(totals(taken), bounds) {
+      any plan in plans { plan.matches(totals(taken), excess, bounds is not none) }
+    }
+  }
+}
+
+spec fn tries_everything(all: [Candidate], plans: [Plan], upgrades: [Upgrade]) -> Bool {
+  (every plan in plans {
+    any each in all { each.plan == plan }
+  })
+    and every upgrade in upgrades {
+      every plan in plans {
+        any each in all { each.plan.is_upgraded(plan, upgrade) }
+      }
+    }
+}
+
+// Whether a plan is within these bounds if it's within `next` once this has been added.
+spec fn Bounds.leave_room(self, next: Bounds, cost: Int, drift: Int) -> Bool {
+  (if @max_cost is some(a) { next.max_cost is some(b) and b.units - cost <= a.units } else { true })
+    and (if @min_drift is some(a) {
+      next.min_drift is some(b) and b.units - drift >= a.units
+    } else {
+      true
+    })
+    and (if @max_drift is some(a) {
+      next.max_drift is some(b) and b.units - drift <= a.units
+    } else {
+      true
+    })
+}
+
+spec fn Bounds.lead_to(self, next: Bounds, upgrades: [Upgrade]) -> Bool {
+  @leave_room(next, 0, 0) and every each in upgrades {
+    @leave_room(next, each.cost.units, each.raises_low.units - each.lowers_high.units)
+  }
+}
+
+spec fn are_stages(all: [Bounds], last: Bounds, choices: [List<Upgrade>]) -> Bool {
+  all.size == choices.size
+    and (all.last() else last) == last
+    and every at in 1..choices.size { all[at - 1].lead_to(all[at], choices[at]) }
+}
+
+// The bounds on a plan that has made this many choices.
+spec fn stage(bounds_after: List<Bounds>?, count: Int) -> Bounds? {
+  all = bounds_after else return none
+  all.get(count - 1) else Bounds { max_cost: none, min_drift: none, max_drift: none }
+}
+
+proof fn still_miss_nothing(
+  earlier: [Plan],
+  all: [Candidate],
+  best: [Plan],
+  choices: [List<Upgrade>],
+  excess: Excess,
+  before: Bounds?,
+  after: Bounds?,
+) {
+  require choices.size > 0, miss_nothing(earlier, choices[..choices.size - 1], excess, before)
+  require tries_everything(all, earlier, choices[choices.size - 1])
+  require (before is none) == (after is none)
+  require if before is some(a) and after is some(b) { a.lead_to(b, choices[choices.size - 1]) }
+  require every each in all {
+    (after is some(bounds) and not bounds.has_room_for(each.plan))
+      or any plan in best { plan.beats(each.plan, after is not none) }
+  }
+
+  claim miss_nothing(best, choices, excess, after)
+
+  prove every taken: List<Upgrade> {
+    if is_selection(taken, choices) and fits_in(totals(taken), after) {
+      any plan in best { plan.matches(totals(taken), excess, after is not none) }
+    }
+  } by {
+    if is_selection(taken, choices[..choices.size - 1]) {
+      prove any each in all { each.plan.matches(totals(taken), excess, after is not none) }
+    } else {
+      (rest, last) = (taken[..taken.size - 1], taken[taken.size - 1])
+      prove rest + [last] == taken
+      prove fits_in(totals(rest), before)
+      prove any plan in earlier { plan.matches(totals(rest), excess, after is not none) }
+      prove any each in all { each.plan.matches(totals(taken), excess, after is not none) }
+    }
+  }
+}
