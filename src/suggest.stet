@@ -6,7 +6,7 @@ import ./search { Bounds, Upgrade, is_selection, totals }
 import ./sheet { Dimension, Need, Sheet, cents_for, total_cents }
 import ./tighten { Change, tightened }
 import ./units { Mm, Money }
-import ./worst_case { Limits, highest, lowest, outside }
+import ./worst_case { Excess, Limits, highest, lowest, outside }
 
 pub type Kind =
   // The cheapest changes that make the gap fit.
@@ -68,6 +68,25 @@ pub spec fn Suggestion.is_as_shown(self, sheet: Sheet, links: [Link], need: Need
     }
 }
 
+// Whether these are changes that the workshop could make to this chain, if it had the money.
+spec fn are_possible(changes: [Change], sheet: Sheet, links: [Link]) -> Bool {
+  every change in changes {
+    tighten.is_permitted(sheet, change) and chain.crosses(links, change.index)
+  }
+}
+
+// Whether this leaves less outside than those changes would, or else as much for no more money.
+spec fn Suggestion.is_as_good_as(
+  self,
+  changes: [Change],
+  sheet: Sheet,
+  links: [Link],
+  need: Need,
+) -> Bool {
+  excess = excess_after(changes, sheet, links, need)
+  @excess.units < excess or (@excess.units == excess and @cost.units <= cost_of(changes, sheet))
+}
+
 pub fn advise(sheet: Sheet, links: [Link], need: Need) -> Advice {
   proved require chain.has_no_repeats(links)
 
@@ -77,10 +96,40 @@ pub fn advise(sheet: Sheet, links: [Link], need: Need) -> Advice {
   // No suggestion names a dimension of a bought-in part.
   claim every suggestion in result.suggestions { spares_bought_in(sheet, suggestion) }
 
+  // The first is the cheapest cure, or else the affordable changes that come closest.
+  claim every changes: List<Change> {
+    if result.is_exhaustive
+        and are_possible(changes, sheet, links)
+        and are_helpful(changes, sheet, links, need) {
+      result.suggestions.first() is some(first)
+        and first.kind is not :single
+        and first.is_as_good_as(changes, sheet, links, need)
+    }
+  }
+
+  // The price that's quoted for a cure would buy one, and no cure is cheaper.
+  claim if result.cure_cost is some(cost) {
+    any changes: List<Change> {
+      are_possible(changes, sheet, links)
+        and excess_after(changes, sheet, links, need) == 0
+        and cost_of(changes, sheet) == cost.units
+    }
+  }
+
+  claim every changes: List<Change> {
+    if result.is_exhaustive
+        and are_possible(changes, sheet, links)
+        and excess_after(changes, sheet, links, need) == 0 {
+      result.cure_cost is some(cost) and cost.units <= cost_of(changes, sheet)
+    }
+  }
+
   limits = worst_case.limits(sheet.dimensions, links)
   choices = links.map(link => upgrades_of(sheet, link))
   priced = choices.filter(upgrades => not upgrades.is_empty())
-  found = search.closest(priced, limits.excess(need), bounds_for(sheet, limits, need))
+  (excess, bounds) = (limits.excess(need), bounds_for(sheet, limits, need))
+  found = search.closest(priced, excess, bounds)
+  proof selections_are_the_changes(sheet, links, need, choices, priced, excess, bounds)
 
   var suggestions = single_changes(sheet, links, choices, limits, need)
   if found.closest is some(taken) {
@@ -97,6 +146,8 @@ pub fn advise(sheet: Sheet, links: [Link], need: Need) -> Advice {
 
 // A plan has to keep to the budget, and leave the middle of the gap's range within its need.
 fn bounds_for(sheet: Sheet, limits: Limits, need: Need) -> Bounds {
+  claim are_bounds(result, sheet, limits.low.units + limits.high.units, need)
+
   Bounds {
     max_cost: sheet.budget.map(budget => budget - sheet.spent()),
     min_drift: need.at_least.map(least => least * 2 - limits.low - limits.high),
@@ -142,10 +193,18 @@ fn single_changes(
 
 fn upgrades_of(sheet: Sheet, link: Link) -> List<Upgrade> {
   claim every upgrade in result { is_upgrade_of(upgrade, sheet, link) }
+  claim has_every_change(result, sheet, link)
 
   dimension = sheet.dimensions[link.index]
   var upgrades = List<Upgrade>()
-  for offer in dimension.offers {
+  for at, offer in dimension.offers {
+    invariant every done in dimension.offers[..at] {
+      change = Change { index: link.index, tolerance: done.tolerance }
+      done.price.units != cents_for(dimension.offers, done.tolerance)
+        or not tighten.is_permitted(sheet, change)
+        or any upgrade in upgrades { upgrade.change == change }
+    }
+
     change = Change { index: link.index, tolerance: offer.tolerance }
     is_lowest_quote = dimension.price_of(offer.tolerance) == offer.price
     if not is_lowest_quote or not tighten.is_allowed(sheet, change) { continue }
