@@ -22,9 +22,17 @@ const time_to_stop = 5s
 
 const save_retry_interval = 5s
 
+// Nothing writes a file but the save that first looks at what's there.
+claim never uses files except [sheet_file.open, SheetFile.save]
+
 type State { app: App, file: SheetFile, saved_revision: Size = 0 }
 
 fn State.save(edit self) {
+  // A change counts as saved only if the present sheet was, and otherwise the problem is shown.
+  claim @saved_revision == @app.revision or @app.save_problem is not none
+  claim if @saved_revision != old @saved_revision { SheetFile.save returned _ }
+  claim before SheetFile.save(_, sheet) { sheet == old @app.sheet() }
+
   if @saved_revision == @app.revision { return }
   @file.save(@app.sheet()) catch e {
     @app.save_problem = "{e}"

@@ -64,3 +64,14 @@ test "a sheet that can't be saved says so, and is printed at the end" {
   expect main() == 1 and Fs.files["valve.json"] == steam_valve_json
   expect Stdout.out.contains("NOT SAVED") and Stdout.out.contains(`"name": "Knob clearance"`)
 }
+
+test "a sheet that can't be saved is printed even if the terminal can't be put back" {
+  run_as_written()
+  Fs.files["valve.json"] = copy steam_valve_json
+  Fs.free_bytes = 0
+  Stdin.after(1s, "d")
+  Stdin.after(2s, "q")
+  Terminal.set_input_mode.answer_next(:done(:normal))
+  Terminal.set_input_mode.answer_next(:failed(:other))
+  expect main() == 1 and Stdout.out.contains(`"name": "Knob clearance"`)
+}

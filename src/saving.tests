@@ -63,3 +63,47 @@ test "a second copy doesn't overwrite the first one's work" with scenarios {
     expect second.wait_for_exit(1s) == 1 and gaps_on_disk() == 3
   })
 }
+
+test "a change that can't be saved is printed, however the program is stopped" with scenarios {
+  scenarios.run(program.main, autostart: false, () => {
+    scenarios.write_file("valve.json", steam_valve_json)
+    app = start_on_valve()
+    scenarios.set_disk_fault(:full)
+    press(app, "m\x157.25\r", "NOT SAVED")
+    match each("Ctrl-C", "SIGTERM", "SIGHUP") {
+      "Ctrl-C" => app.type_text("\x03")
+      "SIGTERM" => app.signal(:term)
+      else => app.signal(:hup)
+    }
+
+    expect app.wait_for_exit(10s) != 0
+    expect app.terminal_output().contains(`"budget": 7.25`)
+    expect scenarios.read_file_bytes("valve.json") == steam_valve_json
+  })
+}
+
+test "a save that failed is tried once more when a signal stops the program" with scenarios {
+  scenarios.run(program.main, autostart: false, () => {
+    scenarios.write_file("valve.json", steam_valve_json)
+    app = start_on_valve()
+    scenarios.set_disk_fault(:full)
+    press(app, "d", "NOT SAVED")
+    scenarios.set_disk_fault(:ok)
+    app.signal(each(:term, :hup))
+    _ = app.wait_for_exit(10s)
+    expect gaps_on_disk() == 4
+  })
+}
+
+test "a save that failed is tried once more if the terminal stops working" with scenarios {
+  scenarios.run(program.main, autostart: false, () => {
+    scenarios.write_file("valve.json", steam_valve_json)
+    app = start_on_valve()
+    scenarios.set_disk_fault(:full)
+    press(app, "d", "NOT SAVED")
+    scenarios.set_disk_fault(:ok)
+    app.close_output()
+    app.type_text("2q")
+    expect app.wait_for_exit(2s) == 141 and gaps_on_disk() == 4
+  })
+}

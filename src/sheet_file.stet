@@ -18,6 +18,8 @@ ChangedElsewhere is Shown {
 
 // A file that's missing is an empty sheet, and is only created by the first save.
 pub fn open(path: Path) -> (SheetFile, Sheet) {
+  claim never uses files except [io.read]
+
   contents = io.read(path) catch io.Error { reason: :missing, .. } {
     return (SheetFile { path, ours: [] }, Sheet {})
   }
@@ -29,6 +31,9 @@ pub fn open(path: Path) -> (SheetFile, Sheet) {
 pub fn to_json(sheet: Sheet) -> Text { json.pretty(json.encode(sheet)) + "\n" }
 
 pub fn SheetFile.save(edit self, sheet: Sheet) {
+  claim never uses files except [io.update]
+  claim if succeeds { io.update returned _ }
+
   contents = to_json(sheet).into_bytes()
   @ours.push_unique(contents)
   io.update(@path, wait: max_wait, found => {

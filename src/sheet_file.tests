@@ -1,7 +1,10 @@
+import sim
 import system { FakeDisk }
 import tasks
-import ./samples { steam_valve, steam_valve_json }
-import ./units { Price }
+import ./name { Name }
+import ./samples { named, steam_valve, steam_valve_json }
+import ./sheet { Dimension, Gap, Need, Offer }
+import ./units { Length, Price, Tolerance }
 
 with Fs, Disk, FileInfo, FileControl = FakeDisk.new()
 
@@ -47,4 +50,53 @@ test "of several copies that save at once, one succeeds and the rest are told" {
       .filter_map(winner => winner)
     expect winners.size == 1 and open("valve.json").1.budget == winners[0]
   })
+}
+
+test "any sheet reads back as it was saved" (
+  typed: List<(Text, Length, Tolerance, Price)>,
+  need: Need,
+  budget: Price?,
+) {
+  var sheet = Sheet { budget }
+  for (text, nominal, tolerance, price) in typed {
+    name = Name.of(text) else continue
+    other = named("{text} end")
+    offers: List<Offer> = [Offer { tolerance, price }]
+    sheet.dimensions.push(Dimension {
+      part: name,
+      from: name,
+      to: other,
+      nominal,
+      tolerance,
+      offers,
+    })
+
+    sheet.gaps.push(Gap { name, from: other, to: name, need })
+    sheet.bought_in.push(name)
+  }
+
+  expect json.decode_saved<Sheet>(to_json(sheet)) == sheet
+}
+
+test "a failing disk or a power cut leaves a whole sheet, and no older than the last save" {
+  Fs.files["valve.json"] = copy steam_valve_json
+  var (file, sheet) = open("valve.json")
+  var oldest: Price = 5
+  simulate(() => {
+    for budget in [Price(6), Price(7), Price(8)] {
+      sheet.budget = budget
+      file.save(sheet) catch e {
+        // A save of our own that failed halfway isn't taken for someone else's.
+        expect e is not ChangedElsewhere(_)
+        continue
+      }
+
+      oldest = budget
+    }
+
+    Disk.restart(Sim.below(9))
+  })
+
+  found = open("valve.json").1
+  expect found == Sheet { ..sheet, budget: found.budget } and oldest <= (found.budget else 0) <= 8
 }
