@@ -71,6 +71,12 @@ pub fn Sheet.has_part(self, part: Name) -> Bool {
 }
 
 pub fn Sheet.toggle_bought_in(edit self, part: Name) {
+  // That part's mark changes, and nothing else does.
+  claim self == Sheet { ..old self, bought_in: @bought_in }
+  claim every other: Name {
+    (@is_bought_in(other) != (old self).is_bought_in(other)) == (other.key == part.key)
+  }
+
   if @is_bought_in(part) {
     @bought_in.retain(each => each.key != part.key)
   } else {
@@ -81,6 +87,15 @@ pub fn Sheet.toggle_bought_in(edit self, part: Name) {
 // A bought-in part that's given a new name stays bought in.
 pub fn Sheet.replace_dimension(edit self, index: Size, dimension: Dimension) {
   require index < @dimensions.size
+
+  claim @dimensions == (old @dimensions).with_item_at(index, dimension)
+
+  // No edit takes a mark away, or gets a bought-in part past it by renaming.
+  claim every part in old @bought_in { @is_bought_in(part) }
+  claim if (old self).is_bought_in((old @dimensions)[index].part)
+      and not (old self).has_part(dimension.part) {
+    @is_bought_in(dimension.part)
+  }
 
   is_renamed = not @has_part(dimension.part) and not @is_bought_in(dimension.part)
   if is_renamed and @is_bought_in(@dimensions[index].part) { @bought_in.push(dimension.part) }
