@@ -1,9 +1,10 @@
 // A Session runs the view with no terminal.
-import ./samples { named, steam_valve }
+import ./samples { dimension, dimensions, gap, named, steam_valve }
 
 const clear = "\x15"
 const escape = "\x1b"
 const down = "\x1b[B"
+const page_down = "\x1b[6~"
 
 // Types the keys, and returns the screen's rows with each run of spaces made into one.
 fn type_into(edit app: App, keys: Str, size: (Int, Int) = (80, 24)) -> Text {
@@ -126,6 +127,67 @@ test "suggestions follow the budget" {
   expect valve_after("sm{clear}2\r").contains("Making it fit costs 2.70, which is more than")
   expect valve_after("sm{clear}2\r").contains("Closest that you can afford: 2 changes 1.80")
   expect valve_after("sm{clear}0\r").contains("There's nothing to suggest.")
+}
+
+test "with no cure, the changes that come closest are offered first, and do as shown" {
+  var app = App.new(Sheet {})
+  _ = type_into(edit app, "2abody\tseat\tface\t20\t0.1\t0.05=1, -0.02/-0.04=3\r")
+  _ = type_into(edit app, "astem\ttip\tface\t19\t0.1\t0.05=1\r1alift\tseat\ttip\t0.98\r")
+  offered = type_into(edit app, "s")
+  expect offered.contains("No priced way to make it fit was found.")
+  expect offered.contains("Closest that you can afford: 2 changes 2.00 0.08 outside")
+  expect offered.contains("±0.05 on stem: tip → face 1.00 0.13 outside")
+
+  accepted = type_into(edit app, "\r")
+  expect accepted.contains("lift 0.98 or more 0.90 to 1.10")
+    and accepted.contains("machining: 2.00")
+}
+
+test "Enter accepts the suggestion that's selected, whichever that is" {
+  var app = App.new(steam_valve())
+  before = type_into(edit app, "s" + down.repeat(each(0..7)))
+  chosen = (app.advising else panic("they're open")).advice.suggestions[app.selected_suggestion]
+  after = type_into(edit app, "\r")
+  expect after.contains("Finer machining: {chosen.cost} of 5.00")
+
+  limits = look.limits_text((app.analysis.figures(0) else panic("it has a chain")).limits, 2)
+  expect before.contains("after {limits}") and after.contains("Seat lift 1.25 to 1.80 {limits}")
+}
+
+test "the effect on every gap can be scrolled to, however many there are" {
+  var sheet = Sheet { dimensions: dimensions(["body a b 10 0.1 0.05=1"]) }
+  for number in 10..40 {
+    sheet.dimensions.push(dimension("pin b end{number} {number} 0"))
+    sheet.gaps.push(gap("a", "end{number}", 19.95, none))
+  }
+
+  sheet.gaps.push(gap("a", "nowhere", 0, none))
+  var seen = ""
+  for pages in 0..8 {
+    var app = App.new(sheet)
+    seen.add(type_into(edit app, "s\t" + page_down.repeat(pages)))
+  }
+
+  for number in 10..40 {
+    expect seen.contains("a to end{number} now {number + 9}.90 to {number + 10}.10")
+    expect seen.contains("after {number + 9}.95 to {number + 10}.05")
+  }
+
+  expect seen.contains("the effect is unknown: a to nowhere")
+}
+
+test "it says so if the search was cut short, and only then" {
+  expect not valve_after("s").contains("too many combinations")
+
+  // Each tolerance and price is twice the last, so no combination beats another.
+  var sheet = Sheet { gaps: [gap("0", "16", 0, none)] }
+  for at in 0..16 {
+    size = 1 << at
+    sheet.dimensions.push(dimension("pin {at} {at + 1} 0 {size} 0={size}"))
+  }
+
+  var app = App.new(sheet)
+  expect type_into(edit app, "s").contains("There were too many combinations to try")
 }
 
 test "a suggestion is withdrawn when its part is marked as bought in" {
