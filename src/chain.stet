@@ -83,13 +83,8 @@ pub proof fn only_one_finding_is_right(
 
   claim other == :one(links)
 
-  match other {
-    :one(again) => is_the_only_chain(dimensions, gap, links, again)
-    :missing => {}
-    :competing(first, second) => {
-      is_the_only_chain(dimensions, gap, links, first)
-      is_the_only_chain(dimensions, gap, links, second)
-    }
+  if other is :one(found) | :competing(found, _) {
+    is_the_only_chain(dimensions, gap, links, found)
   }
 }
 

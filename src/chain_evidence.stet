@@ -163,8 +163,5 @@ proof fn starts_alike(
 
   claim count <= other.size and every k in 0..count { other[k] == links[k] }
 
-  if count > 0 {
-    starts_alike(dimensions, gap, links, other, count - 1)
-    prove crosses(other, links[count - 1].index)
-  }
+  if count > 0 { starts_alike(dimensions, gap, links, other, count - 1) }
 }

@@ -76,10 +76,8 @@ fn Plans.upgrades(self, plan: Plan) -> List<Upgrade> {
 
   var upgrades = List<Upgrade>(), next = plan.last_step
   while next is some(at) {
-    invariant is_before(next, @steps.size)
     invariant trail(@steps, next) + upgrades.reversed() == trail(@steps, plan.last_step)
 
-    proof later_steps_are_ignored(@steps[..at], @steps, @steps[at].previous)
     upgrades.push(@steps[at].upgrade)
     next = @steps[at].previous
   }
@@ -252,11 +250,6 @@ fn plans(
     prove if is_exhaustive {
       miss_nothing(best, choices[..at + 1], excess, stage(bounds_after, at + 1))
     } by {
-      prove every k in 0..kept.size { best[k].beats(kept[k].plan, true) }
-      prove every candidate in kept {
-        any plan in best { plan.beats(candidate.plan, true) }
-      }
-
       still_miss_nothing(
         earlier,
         offered,
@@ -301,8 +294,6 @@ fn candidates(plans: [Plan], upgrades: [Upgrade]) -> List<Candidate> {
 
   var all = plans.map(plan => Candidate { plan, choice: none })
   for choice, upgrade in upgrades {
-    invariant tries_everything(all, plans, upgrades[..choice])
-
     for at, plan in plans {
       invariant tries_everything(all, plans, upgrades[..choice])
       invariant every k in 0..at {

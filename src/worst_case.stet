@@ -202,8 +202,6 @@ pub fn Limits.verdict(self, need: Need) -> Verdict {
   // If any size works, the smallest one that isn't too small does.
   spec first = max(@low.units, need.at_least?.units else @low.units)
   prove works(first, need) or is_too_large(@low.units, need)
-  prove works(@low.units, need) or not works(@low.units, need)
-  prove works(@high.units, need) or not works(@high.units, need)
 
   if need.at_least is some(least) and @high < least { return :never_fits }
   if need.at_most is some(most) and @low > most { return :never_fits }

@@ -1,4 +1,4 @@
-// Why the search's plans can be carried out, and add up as they say.
+// Why the search's plans can be carried out and add up as they say, and why it misses none.
 part of search
 
 spec fn is_before(step: Size?, count: Int) -> Bool { (step else -1) < count }
@@ -14,12 +14,6 @@ spec fn trail(steps: [Step], last: Size?) -> [Upgrade] {
   trail(steps[..at], step.previous) + [step.upgrade]
 }
 
-proof fn later_steps_are_ignored(steps: [Step], more: [Step], last: Size?) {
-  require steps.is_prefix_of(more), is_before(last, steps.size)
-
-  claim trail(more, last) == trail(steps, last)
-}
-
 spec fn Plan.has_totals(self, sums: Totals, excess: Excess) -> Bool {
   @cost.units == sums.cost
     and @excess.under.units == max(excess.under.units - sums.raises_low, 0)
@@ -27,6 +21,7 @@ spec fn Plan.has_totals(self, sums: Totals, excess: Excess) -> Bool {
     and @drift.units == sums.raises_low - sums.lowers_high
 }
 
+// Whether a plan stands for a selection from these choices, and has its figures.
 spec fn is_real(plan: Plan, steps: [Step], choices: [List<Upgrade>], excess: Excess) -> Bool {
   taken = trail(steps, plan.last_step)
   is_before(plan.last_step, steps.size)
@@ -72,13 +67,6 @@ proof fn stays_real(
   require is_recorded(candidate, plan, choices[choices.size - 1], steps)
 
   claim is_real(plan, steps, choices, excess)
-
-  later_steps_are_ignored(known, steps, candidate.plan.last_step)
-  if candidate.choice is not none and plan.last_step is some(at) {
-    later_steps_are_ignored(steps[..at], steps, candidate.plan.last_step)
-    prove trail(steps, plan.last_step)
-      == trail(known, candidate.plan.last_step) + [steps[at].upgrade]
-  }
 }
 
 spec fn Plan.beats(self, other: Plan, needs_same_drift: Bool) -> Bool {
@@ -94,6 +82,7 @@ spec fn Plan.is_as_good_as(self, other: Plan) -> Bool {
   left < other_left or (left == other_left and @cost <= other.cost)
 }
 
+// Whether this plan does at least as well in every way as upgrades with these totals.
 spec fn Plan.matches(self, sums: Totals, excess: Excess, needs_same_drift: Bool) -> Bool {
   @cost.units <= sums.cost
     and @excess.under.units <= max(excess.under.units - sums.raises_low, 0)
@@ -168,6 +157,8 @@ spec fn stage(bounds_after: List<Bounds>?, count: Int) -> Bounds? {
   all.get(count - 1) else Bounds { max_cost: none, min_drift: none, max_drift: none }
 }
 
+// A selection either skips the last choice or takes one of its upgrades. The rest of it has a match
+// among the earlier plans, so the whole has one among the candidates, and then among the best.
 proof fn still_miss_nothing(
   earlier: [Plan],
   all: [Candidate],
@@ -187,20 +178,4 @@ proof fn still_miss_nothing(
   }
 
   claim miss_nothing(best, choices, excess, after)
-
-  prove every taken: List<Upgrade> {
-    if is_selection(taken, choices) and fits_in(totals(taken), after) {
-      any plan in best { plan.matches(totals(taken), excess, after is not none) }
-    }
-  } by {
-    if is_selection(taken, choices[..choices.size - 1]) {
-      prove any each in all { each.plan.matches(totals(taken), excess, after is not none) }
-    } else {
-      (rest, last) = (taken[..taken.size - 1], taken[taken.size - 1])
-      prove rest + [last] == taken
-      prove fits_in(totals(rest), before)
-      prove any plan in earlier { plan.matches(totals(rest), excess, after is not none) }
-      prove any each in all { each.plan.matches(totals(taken), excess, after is not none) }
-    }
-  }
 }

@@ -1,4 +1,5 @@
-// Why adding up some upgrades gives the same figures as making their changes to the sheet.
+// Why adding up some upgrades gives the same figures as making their changes to the sheet, and why
+// any changes to a chain, in any order, are among the selections that the search considers.
 part of suggest
 
 spec fn is_upgrade_of(upgrade: Upgrade, sheet: Sheet, link: Link) -> Bool {
@@ -81,7 +82,6 @@ proof fn selection_adds_up(
     (earlier, last) = (taken[..taken.size - 1], taken[taken.size - 1])
     selection_adds_up(earlier, sheet, links, choices, count - 1)
     one_more_adds_up(earlier, last, sheet, links, count - 1)
-    prove earlier + [last] == taken
   }
 }
 
@@ -113,6 +113,7 @@ spec fn picked(
   earlier + [upgrades[at]]
 }
 
+// Whether `after` differs from the sheet only by permitted changes to the chain.
 spec fn is_reachable(after: [Dimension], sheet: Sheet, links: [Link]) -> Bool {
   after.size == sheet.dimensions.size and every i in 0..after.size {
     after[i] == sheet.dimensions[i]
@@ -157,10 +158,7 @@ proof fn picking_reaches(
   }
 
   if taken != earlier {
-    prove taken[..taken.size - 1] == earlier
     prove changes_of(taken) == changes_of(earlier) + [taken[taken.size - 1].change]
-  } else {
-    prove if index < after.size { after[index] == sheet.dimensions[index] }
   }
 }
 
@@ -212,6 +210,7 @@ proof fn selection_stands_for(
   prove totals(taken).raises_low >= 0 and totals(taken).lowers_high >= 0
 }
 
+// Each selection stands for some possible changes, and all possible changes have a selection.
 proof fn selections_are_the_changes(
   sheet: Sheet,
   links: [Link],
@@ -233,7 +232,6 @@ proof fn selections_are_the_changes(
         and stands_for(taken, changes_of(taken), sheet, links, need, excess, bounds)
     }
   } by {
-    empty_choices_are_ignored(taken, choices)
     selection_adds_up(taken, sheet, links, choices, links.size)
     selection_stands_for(taken, changes_of(taken), sheet, links, need, excess, bounds)
   }
@@ -253,6 +251,5 @@ proof fn selections_are_the_changes(
     empty_choices_are_ignored(taken, choices)
     selection_adds_up(taken, sheet, links, choices, links.size)
     prove tightened(sheet.dimensions, changes_of(taken)) == after
-    selection_stands_for(taken, changes, sheet, links, need, excess, bounds)
   }
 }
