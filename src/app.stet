@@ -143,6 +143,15 @@ pub fn App.submit_form(edit self) {
 }
 
 pub fn App.open_suggestions(edit self) {
+  // A gap that has its chain and doesn't fit gets all of the advice for it.
+  claim if @analysis.findings[@selected_gap] is :one(links) {
+    need = @sheet().gaps[@selected_gap].need
+    suggest.excess_after([], @sheet(), links, need) == 0
+      or (@advising is some(open)
+        and open.gap == @selected_gap
+        and open.advice.value == suggest.advise(@sheet(), links, need))
+  }
+
   gap = @sheet().gaps[@selected_gap]
   :one(links) = @analysis.findings[@selected_gap] else {
     @notice = "{gap.name} is flagged. It needs exactly one chain first."
