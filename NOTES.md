@@ -39,8 +39,11 @@
   none. A change costs the difference. To take one back later, edit the tolerance.
 - With no budget, everything is affordable. Edits by hand may go over the budget, which then shows
   in red.
-- The first suggestion is the cheapest cure, or else the affordable changes that come closest. Single
-  changes follow, by how much of the worst case's excess they remove for the money.
+- The first suggestion is the cheapest cure, or else the affordable changes that come closest and
+  leave the gap's middle within its need. Of those that come equally close, it's the cheapest.
+  Single changes follow, by how much of the worst case's excess they remove for the money.
+- Only dimensions in the gap's own chain are changed, even if a finer tolerance elsewhere is quoted
+  for less and would free some of the budget.
 - Changes that would leave the middle of a gap's range outside its need aren't suggested, since finer
   parts would only miss more reliably. Nominal sizes are never changed by a suggestion.
 - If a chain has too many combinations of prices to try, the suggestions say that a better one may
