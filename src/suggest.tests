@@ -238,3 +238,16 @@ test "a dozen dimensions with lopsided tolerances are searched in full" {
     expect advice.is_exhaustive and advice.suggestions[0].kind is :closest
   }
 }
+
+test "a small budget is well spent, even if the whole chain has too many combinations" {
+  // The pins' tolerances and prices double, so no combination beats another.
+  var sheet = Sheet { budget: 3 }
+  for at in 0..20 {
+    sheet.dimensions.push(dimension("pin a b 0 {1 << at} 0={1 << at}"))
+  }
+
+  chain = List.filled_by(20, index => Link { index, adds: true })
+  first = advise(sheet, chain, Need { at_least: 0, at_most: none }).suggestions[0]
+  expect (first.kind, first.cost) == (:closest, 3)
+  expect first.changes.map(change => change.index) == [0, 1]
+}
