@@ -92,3 +92,28 @@ test "a search that's cut short says so, and still keeps to its bounds" {
 
   expect cut_short > 0
 }
+
+test "if there's room for all that's affordable, the best of it is found" (seed: u32) {
+  var rng = random.new(seed)
+  choices = List.filled_by(12, index => List.filled_by(1 + rng.below(3), _ => {
+    upgrade(index, 1 + rng.below(60), rng.below(100), rng.below(100))
+  }))
+
+  (excess, budget) = (Excess { under: 900, over: 900 }, Money(rng.below(15)))
+
+  var affordable: List<List<Upgrade>> = [[]]
+  for upgrades in choices {
+    affordable += affordable.flat_map(taken => upgrades.map(each => taken + [each]))
+    affordable.retain(taken => taken.sum(each => each.cost) <= budget)
+  }
+
+  bounds = Bounds { max_cost: budget, min_drift: none, max_drift: none }
+  found = closest(choices, excess, bounds, affordable.size * choices.size)
+  best = affordable.map(taken => rank_of(taken, excess)).min()
+  expect found.closest.map(taken => rank_of(taken, excess)) == best
+}
+
+fn rank_of(upgrades: [Upgrade], excess: Excess) -> (Mm, Money) {
+  (cost, under, over) = outcome(upgrades, excess)
+  (under + over, cost)
+}
