@@ -137,8 +137,8 @@ pub data Outcome {
 }
 
 // A plan that's dropped as beaten may be the best one within the bounds, if what beat it drifts out
-// of them. Allowing for that takes many more plans, so it's left to a second search, which only
-// lopsided tolerances or a wrong nominal size can call for.
+// of them. Allowing for that takes many more plans, so it's left to a second search. That also runs
+// if the first is cut short, since it spends no room on plans that are over the budget.
 pub fn closest(
   choices: [List<Upgrade>],
   excess: Excess,
@@ -182,7 +182,8 @@ pub fn closest(
     is_exhaustive: free.is_exhaustive,
   }
 
-  if allowed == closest_of(free.best.filter(plan => bounds.can_afford(plan))) { return outcome }
+  affordable = closest_of(free.best.filter(plan => bounds.can_afford(plan)))
+  if free.is_exhaustive and allowed == affordable { return outcome }
 
   // If this search is cut short, the first may still have done better.
   bounded = plans(choices, excess, bounds, max_plans)
