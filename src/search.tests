@@ -117,3 +117,13 @@ fn rank_of(upgrades: [Upgrade], excess: Excess) -> (Mm, Money) {
   (cost, under, over) = outcome(upgrades, excess)
   (under + over, cost)
 }
+
+test "long price lists don't multiply the plans that are held at once" {
+  // Each price is just what it gains, so no plan beats another.
+  choices = [1, 30, 900].map(step => {
+    List.filled_by(29, at => upgrade(0, step * (at + 1), step * (at + 1), 0))
+  })
+
+  found = plans(choices, Excess { under: 30_000, over: 0 }, max_plans: 3000)
+  expect found.best.size * 29 <= 3000
+}
