@@ -215,6 +215,11 @@ fn plans(
   claim every plan in result.best { is_real(plan, result.steps, choices, excess) }
   claim if result.is_exhaustive { miss_nothing(result.best, choices, excess, bounds) }
 
+  // However long a price list is, trying it doesn't take more room than was allowed.
+  claim before candidates(tried, priced) {
+    tried.size <= 2 or tried.size * priced.size <= max_plans
+  }
+
   bounds_after = bounds.map(last => last.after_each(choices))
   var best: List<Plan> = [Plan { cost: 0, excess, drift: 0, last_step: none }]
   var steps = List<Step>(), is_exhaustive = true
