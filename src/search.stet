@@ -202,7 +202,8 @@ fn closest_of(plans: [Plan]) -> Plan? {
   plans.min_by(plan => plan.rank())
 }
 
-// `choices` has the upgrades of each dimension. `max_plans` is shared among the dimensions.
+// `choices` has the upgrades of each dimension. `max_plans` is shared among the dimensions, or
+// among the upgrades of one that has more than that, since each is tried on every plan.
 fn plans(
   choices: [List<Upgrade>],
   excess: Excess,
@@ -220,11 +221,13 @@ fn plans(
     tried.size <= 2 or tried.size * priced.size <= max_plans
   }
 
+  most_upgrades = choices.map(upgrades => upgrades.size).max() else 0
+  room = max(max_plans / max(max(choices.size, most_upgrades), 1), 2)
   bounds_after = bounds.map(last => last.after_each(choices))
   var best: List<Plan> = [Plan { cost: 0, excess, drift: 0, last_step: none }]
   var steps = List<Step>(), is_exhaustive = true
   for at, upgrades in choices {
-    invariant are_linked(steps)
+    invariant are_linked(steps) and best.size <= room
     invariant every plan in best { is_real(plan, steps, choices[..at], excess) }
     invariant if is_exhaustive {
       miss_nothing(best, choices[..at], excess, stage(bounds_after, at))
@@ -239,7 +242,7 @@ fn plans(
     }
 
     spec whole = kept
-    while kept.size > max(max_plans / choices.size, 2) {
+    while kept.size > room {
       invariant every each in kept { follows(each, best, upgrades) }
       invariant if is_exhaustive { was_exhaustive and kept == whole }
 
