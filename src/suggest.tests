@@ -251,3 +251,10 @@ test "a small budget is well spent, even if the whole chain has too many combina
   expect (first.kind, first.cost) == (:closest, 3)
   expect first.changes.map(change => change.index) == [0, 1]
 }
+
+test "of two changes that cost nothing or save money, the one that does more comes first" {
+  (slight, great) = each(("0.09=0", "0.02=0"), ("0.1=2 0.09=1.50", "0.1=2 0.02=1"))
+  sheet = Sheet { dimensions: dimensions(["body a b 10 0.1 {slight}", "stem a c 9 0.1 {great}"]) }
+  advice = advise(sheet, links[..2], Need { at_least: 0.99, at_most: none })
+  expect advice.suggestions[1..].map(single => single.changes[0].index) == [1, 0]
+}
