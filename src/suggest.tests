@@ -258,3 +258,20 @@ test "of two changes that cost nothing or save money, the one that does more com
   advice = advise(sheet, links[..2], Need { at_least: 0.99, at_most: none })
   expect advice.suggestions[1..].map(single => single.changes[0].index) == [1, 0]
 }
+
+test "no suggestion is listed above one that's as good in every way, and better in one" (
+  seed: u32,
+) {
+  var rng = random.new(seed)
+  for _ in 0..30 {
+    chain = List.filled_by(4, index => Link { index, adds: rng.below(2) == 0 })
+    (sheet, need) = (lopsided_sheet(edit rng, chain.size), random_need(edit rng))
+    listed = advise(sheet, chain, need).suggestions
+    for at, later in listed {
+      for earlier in listed[..at] {
+        is_tie = later.cost == earlier.cost and later.excess == earlier.excess
+        expect is_tie or earlier.cost < later.cost or earlier.excess < later.excess
+      }
+    }
+  }
+}
