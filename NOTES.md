@@ -41,7 +41,8 @@
   in red.
 - The first suggestion is the cheapest cure, or else the affordable changes that come closest and
   leave the gap's middle within its need. Of those that come equally close, it's the cheapest.
-  Single changes follow, by how much of the worst case's excess they remove for the money.
+  Single changes follow, by how much of the worst case's excess they remove for the money. Those
+  that cost nothing or save money lead, and a tie goes to the one that removes most.
 - Only dimensions in the gap's own chain are changed, even if a finer tolerance elsewhere is quoted
   for less and would free some of the budget.
 - Changes that would leave the middle of a gap's range outside its need aren't suggested, since finer

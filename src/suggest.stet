@@ -155,7 +155,8 @@ fn bounds_for(sheet: Sheet, limits: Limits, need: Need) -> Bounds {
   }
 }
 
-// Those with the best value for money come first.
+// Those with the best value for money come first. All that cost nothing or save money tie for that,
+// and a tie goes to the one that does most.
 fn single_changes(
   sheet: Sheet,
   links: [Link],
@@ -188,7 +189,9 @@ fn single_changes(
     }
   }
 
-  singles.sorted_by(single => F64(single.cost) / F64(excess - single.excess))
+  singles.sorted_by(single => {
+    (F64(max(single.cost, 0)) / F64(excess - single.excess), single.excess, single.cost)
+  })
 }
 
 fn upgrades_of(sheet: Sheet, link: Link) -> List<Upgrade> {

@@ -213,8 +213,8 @@ test "suggestions agree with trying every combination, for lopsided tolerances" 
     for at in 2..advice.suggestions.size {
       (earlier, later) = (advice.suggestions[at - 1], advice.suggestions[at])
       expect earlier.kind is :single and later.kind is :single
-      expect earlier.cost.units * (excess - later.excess).units
-        <= later.cost.units * (excess - earlier.excess).units
+      expect max(earlier.cost.units, 0) * (excess - later.excess).units
+        <= max(later.cost.units, 0) * (excess - earlier.excess).units
     }
   }
 }
