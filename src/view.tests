@@ -283,3 +283,15 @@ test "a screen of any size can be drawn" (columns: u8, rows: u8) {
   var app = App.new(steam_valve())
   _ = type_into(edit app, each("", "2", "2e", "s"), (Int(columns), Int(rows)))
 }
+
+test "a cure that costs nothing or saves money is offered, even once the budget is overspent" {
+  (price, cost) = each(("3.00", "0.00"), ("2.00", "-1.00"))
+  var app = App.new(Sheet {
+    dimensions: dimensions(["stem a b 10 0.1 0.1=3 0.02={price}"]),
+    gaps: [gap("a", "b", 9.95, none)],
+    budget: 1,
+  })
+
+  expect type_into(edit app, "s").contains("Cheapest way to fit: 1 change {cost} fits")
+  expect type_into(edit app, "\r").contains("Finer machining: {price} of 1.00")
+}
