@@ -59,6 +59,11 @@ pub fn apply(sheet: Sheet, changes: [Change]) -> Sheet {
   claim succeeds == can_apply(sheet, changes)
   claim if succeeds { result.dimensions == tightened(sheet.dimensions, changes) }
 
+  // Nobody is refused for want of money when they aren't asking to spend any.
+  claim if total_cents(tightened(sheet.dimensions, changes)) <= total_cents(sheet.dimensions) {
+    succeeds or any change in changes { not is_permitted(sheet, change) }
+  }
+
   // Each dimension gets the tolerance that was asked for, or the last of them.
   claim if succeeds {
     every k, change in changes {
