@@ -16,7 +16,7 @@
 2. An estimate never changes a worst-case limit or a verdict, and is never shown as one.
 3. A gap with no chain, or with competing chains, is flagged and gets no numbers.
 4. A suggestion never alters a bought-in part.
-5. A suggestion never takes me over my budget.
+5. A suggestion never takes me over my budget, or further over it.
 6. Before I accept a suggestion, I can see what it does to every gap that shares its parts.
 7. What I've entered is never lost or overwritten without my being told.
 
@@ -38,7 +38,7 @@
 - A dimension costs the lowest price that's listed for its present tolerance, or nothing if there's
   none. A change costs the difference. To take one back later, edit the tolerance.
 - With no budget, everything is affordable. Edits by hand may go over the budget, which then shows
-  in red.
+  in red. Suggestions that cost nothing or save money are still offered then.
 - The first suggestion is the cheapest cure, or else the affordable changes that come closest and
   leave the gap's middle within its need. Of those that come equally close, it's the cheapest.
   Single changes follow, by how much of the worst case's excess they remove for the money. Those

@@ -117,6 +117,14 @@ pub fn Sheet.spent(self) -> Money {
   @dimensions.sum(dimension => Money(dimension.price()))
 }
 
+// The most that a suggestion may cost, or none for no limit. An overspent budget has nothing left.
+pub fn Sheet.budget_left(self) -> Money? {
+  claim result?.units == @budget.map(budget => max(budget.units - total_cents(@dimensions), 0))
+
+  budget = try @budget
+  max(budget - @spent(), 0)
+}
+
 // The decimals that show the smallest unit in any length here, and at least two.
 pub fn Sheet.places(self) -> Size {
   var lengths = List<Mm>()

@@ -149,7 +149,7 @@ fn bounds_for(sheet: Sheet, limits: Limits, need: Need) -> Bounds {
   claim are_bounds(result, sheet, limits.low.units + limits.high.units, need)
 
   Bounds {
-    max_cost: sheet.budget.map(budget => budget - sheet.spent()),
+    max_cost: sheet.budget_left(),
     min_drift: need.at_least.map(least => least * 2 - limits.low - limits.high),
     max_drift: need.at_most.map(most => most * 2 - limits.low - limits.high),
   }
@@ -169,7 +169,7 @@ fn single_changes(
 
   claim every suggestion in result { suggestion.is_as_shown(sheet, links, need) }
 
-  (spent, excess) = (sheet.spent(), limits.excess(need).total())
+  (budget_left, excess) = (sheet.budget_left(), limits.excess(need).total())
   var singles = List<Suggestion>()
   for at, upgrades in choices {
     invariant every single in singles { single.is_as_shown(sheet, links, need) }
@@ -177,7 +177,7 @@ fn single_changes(
     for upgrade in upgrades {
       invariant every single in singles { single.is_as_shown(sheet, links, need) }
 
-      if not tighten.is_within_budget(sheet, spent + upgrade.cost) { continue }
+      if budget_left is some(left) and upgrade.cost > left { continue }
       proof one_more_adds_up([], upgrade, sheet, links, at)
       prove [] + [upgrade] == [upgrade]
       prove adds_up([upgrade], sheet, links)

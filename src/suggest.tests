@@ -101,6 +101,8 @@ fn every_outcome(sheet: Sheet) -> List<Sheet> {
   outcomes
 }
 
+fn most_to_spend(sheet: Sheet) -> Money { max(sheet.spent(), sheet.budget else 1000) }
+
 test "suggestions can be accepted and do as they say, and no cure is cheaper" {
   var rng = random.new(1), kinds = Set<Text>()
   for _ in 0..400 {
@@ -125,7 +127,7 @@ test "suggestions can be accepted and do as they say, and no cure is cheaper" {
       .map(after => after.spent())
       .min()
     expect advice.cure_cost == cheapest.map(cost => cost - sheet.spent())
-    is_affordable = cheapest is some(cost) and cost <= (sheet.budget else 1000)
+    is_affordable = cheapest is some(cost) and cost <= most_to_spend(sheet)
     expect is_affordable == (advice.suggestions.first()?.kind == :cure)
   }
 
@@ -172,7 +174,7 @@ fn rating(sheet: Sheet, after: Sheet, chain: [Link], need: Need) -> (Mm, Money)?
   found = worst_case.limits(after.dimensions, chain)
   middle = (found.low + found.high).div(2, :down)  // The sizes here halve exactly.
   if middle < (need.at_least else middle) or middle > (need.at_most else middle) { return none }
-  if outside[1] >= outside[0] or after.spent() > (sheet.budget else 1000) { return none }
+  if outside[1] >= outside[0] or after.spent() > most_to_spend(sheet) { return none }
   (outside[1], after.spent() - sheet.spent())
 }
 

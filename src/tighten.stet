@@ -1,6 +1,6 @@
 // The one way that a suggestion changes a sheet, both to preview it and to accept it.
 import ./sheet { Dimension, Sheet, total_cents }
-import ./units { Money, Tolerance }
+import ./units { Tolerance }
 
 // A new tolerance for the dimension at this index.
 pub data Change { index: Size, tolerance: Tolerance }
@@ -26,11 +26,6 @@ pub fn is_allowed(sheet: Sheet, change: Change) -> Bool {
     and dimension.offers.any(offer => offer.tolerance == change.tolerance)
 }
 
-pub fn is_within_budget(sheet: Sheet, spent: Money) -> Bool {
-  budget = sheet.budget else return true
-  spent <= budget
-}
-
 // Whether `after` is the same dimension, and allows no size that `before` didn't.
 pub spec fn is_narrowed(before: Dimension, after: Dimension) -> Bool {
   after == Dimension { ..before, tolerance: after.tolerance }
@@ -50,7 +45,7 @@ pub spec fn tightened(dimensions: [Dimension], changes: [Change]) -> [Dimension]
 
 pub spec fn can_apply(sheet: Sheet, changes: [Change]) -> Bool {
   cents = total_cents(tightened(sheet.dimensions, changes))
-  cents <= (sheet.budget?.units else cents)
+  cents <= max(sheet.budget?.units else cents, total_cents(sheet.dimensions))
     and every change in changes { is_permitted(sheet, change) }
 }
 
@@ -96,7 +91,10 @@ pub fn apply(sheet: Sheet, changes: [Change]) -> Sheet {
     }
   }
 
-  claim if succeeds and sheet.budget is some(budget) { result.spent() <= budget }
+  // It never goes over the budget, or further over it.
+  claim if succeeds and sheet.budget is some(budget) {
+    result.spent() <= budget or result.spent() <= sheet.spent()
+  }
 
   var after = copy sheet
   for at, change in changes {
@@ -106,6 +104,9 @@ pub fn apply(sheet: Sheet, changes: [Change]) -> Sheet {
     after.dimensions[change.index].tolerance = change.tolerance
   }
 
-  if not is_within_budget(sheet, after.spent()) { fail Refusal.over_budget }
+  if sheet.budget_left() is some(left) and after.spent() - sheet.spent() > left {
+    fail Refusal.over_budget
+  }
+
   after
 }

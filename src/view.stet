@@ -2,7 +2,6 @@
 import extra/term_ui as ui
 import ./app { App, Page }
 import ./sheet { Sheet }
-import ./tighten
 import ./view/dimensions
 import ./view/editor
 import ./view/gaps
@@ -51,6 +50,6 @@ fn header(edit app: App) {
 fn budget_label(sheet: Sheet) {
   spent = sheet.spent()
   limit = if sheet.budget is some(budget) { " of {budget}" } else { ", no budget" }
-  style = if tighten.is_within_budget(sheet, spent) { look.plain } else { look.bad }
+  style = if spent <= (sheet.budget else spent) { look.plain } else { look.bad }
   ui.label("Finer machining: {spent}{limit} ", style: style)
 }

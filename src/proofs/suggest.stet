@@ -163,7 +163,8 @@ proof fn picking_reaches(
 }
 
 spec fn are_bounds(bounds: Bounds, sheet: Sheet, twice_middle: Int, need: Need) -> Bool {
-  bounds.max_cost?.units == sheet.budget.map(budget => budget.units - total_cents(sheet.dimensions))
+  bounds.max_cost?.units
+      == sheet.budget.map(budget => max(budget.units - total_cents(sheet.dimensions), 0))
     and bounds.min_drift?.units == need.at_least.map(least => 2 * least.units - twice_middle)
     and bounds.max_drift?.units == need.at_most.map(most => 2 * most.units - twice_middle)
 }
