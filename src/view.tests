@@ -1,5 +1,6 @@
 // A Session runs the view with no terminal.
 import ./samples { dimension, dimensions, gap, named, steam_valve }
+import ./units
 
 const clear = "\x15"
 const escape = "\x1b"
@@ -294,4 +295,18 @@ test "a cure that costs nothing or saves money is offered, even once the budget 
 
   expect type_into(edit app, "s").contains("Cheapest way to fit: 1 change {cost} fits")
   expect type_into(edit app, "\r").contains("Finer machining: {price} of 1.00")
+}
+
+// Each gap's details, and each suggestion's, are too long for the screen.
+fn long_stack() -> Sheet {
+  Sheet {
+    dimensions: List.filled_by(20, at => dimension("pin {at} {at + 1} 10 0.1 0.05=1")),
+    gaps: List.filled_by(8, at => gap("{at}", "20", units.Length(199 - 10 * at), none)),
+  }
+}
+
+test "scrolling one gap's details doesn't hide the top of a suggestion's, or the next gap's" {
+  (key, top) = each(("s", "pin: 0 → 1 ±0.10 ±0.05"), ("d", "Worst case, exact 188.10 to 191.90"))
+  var app = App.new(long_stack())
+  expect type_into(edit app, "\t{page_down}{key}").contains(top)
 }
