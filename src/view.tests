@@ -310,3 +310,19 @@ test "scrolling one gap's details doesn't hide the top of a suggestion's, or the
   var app = App.new(long_stack())
   expect type_into(edit app, "\t{page_down}{key}").contains(top)
 }
+
+fn details_on(screen: Str) -> Text { screen.split_text("╭").last() else panic("there's a panel") }
+
+test "whenever the details show something new, they start from the top" {
+  (page, key) = (each("", "s", "2"), each("s", "d", "u", "b", "1", "2", "\r", escape))
+  var before = App.new(long_stack())
+  _ = type_into(edit before, "m99\r{page}")
+
+  var after = copy before
+  screen = type_into(edit after, "\t{page_down}{key}")
+  is_new = (after.revision, after.page, after.advising is none)
+    != (before.revision, before.page, before.advising is none)
+  if is_new {
+    expect details_on(screen) == details_on(type_into(edit after, ""))
+  }
+}
