@@ -44,7 +44,7 @@ pub fn show(edit app: App) {
 
   dimension = app.sheet().dimensions.get(app.selected_dimension) else return
   ui.column(height: :fixed(details_rows), () => {
-    look.details(look.dimension_text(dimension), app.selected_dimension, _ => {
+    look.details(look.dimension_text(dimension), app.selected_dimension, app.revision, _ => {
       detail_lines(app.analysis.value, app.selected_dimension)
     })
   })

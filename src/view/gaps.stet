@@ -34,7 +34,7 @@ pub fn show(edit app: App, screen_rows: Size) {
   })
 
   gap = app.sheet().gaps.get(app.selected_gap) else return
-  look.details("{gap.name}: {gap.from} → {gap.to}", app.selected_gap, width => {
+  look.details("{gap.name}: {gap.from} → {gap.to}", app.selected_gap, app.revision, width => {
     gap_details.lines(app.analysis.value, app.selected_gap, width)
   })
 

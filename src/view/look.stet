@@ -60,12 +60,16 @@ pub fn table_lines(titles: [Str], rows: [List<Run>], right_aligned: [Int] = []) 
   lines
 }
 
-// A panel that scrolls once Tab has given it the focus. It starts at the top for each `subject`.
-pub fn details(title: Str, subject: Size, lines_for_width: fn(Size) -> List<Line>) {
-  ui.component("{subject}", () => ui.panel(title, () => ui.with_size((columns, _) => {
-    lines = lines_for_width(columns)
-    ui.scroll_list("details", lines.size, at => ui.styled_text(lines[at]))
-  })))
+// A panel that scrolls once Tab has given it the focus. It starts at the top for another title,
+// row or revision, since a row's number alone may come to stand for something else.
+pub fn details(title: Str, row: Size, revision: Size, lines_for_width: fn(Size) -> List<Line>) {
+  ui.component(
+    "{title} {row} {revision}",
+    () => ui.panel(title, () => ui.with_size((columns, _) => {
+      lines = lines_for_width(columns)
+      ui.scroll_list("details", lines.size, at => ui.styled_text(lines[at]))
+    })),
+  )
 }
 
 // The height of a panel with a table of this many rows, which leaves room for the details below it.

@@ -37,7 +37,7 @@ pub fn show(edit app: App, screen_rows: Size) {
   })
 
   changes = advice.suggestions[app.selected_suggestion].changes
-  look.details("What it does", app.selected_suggestion, _ => {
+  look.details("What it does", app.selected_suggestion, app.revision, _ => {
     change_lines(analysis.value, changes) + [line("")] + effect_lines(analysis.value, changes)
   })
 
