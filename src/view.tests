@@ -326,3 +326,12 @@ test "whenever the details show something new, they start from the top" {
     expect details_on(screen) == details_on(type_into(edit after, ""))
   }
 }
+
+test "long figures don't push the gaps' names out of their table" {
+  var sheet = steam_valve()
+  sheet.dimensions[0].nominal = 131.353125
+  sheet.gaps[0].need.at_most = 101.5
+  var app = App.new(sheet)
+  screen = type_into(edit app, "")
+  expect screen.contains("│Seat lift") and screen.contains("│Knob clearance")
+}
