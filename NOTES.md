@@ -25,6 +25,8 @@
   and are at most 1,000,000,000. Anything finer or larger is refused, and never rounded.
 - Lengths are shown with as many decimals as the finest size, tolerance or need on the sheet takes,
   and at least two.
+- If the table of gaps has too little room for their names, it leaves out the needs, which are in
+  the details too, and then the estimated misses.
 - Names ignore case and extra spaces. Surface names are shared by all parts.
 - A tolerance that could be read in two ways is refused, such as `+0.05` or `0.05/0.02`.
 - A gap that's exactly at its limit fits.

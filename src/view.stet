@@ -19,7 +19,7 @@ pub fn show(edit app: App) {
   header(edit app)
   ui.component(app.page.name, () => match app.page {
     :gaps if app.advising is not none => ui.with_size((_, rows) => suggestions.show(edit app, rows))
-    :gaps => ui.with_size((_, rows) => gaps.show(edit app, rows))
+    :gaps => ui.with_size((columns, rows) => gaps.show(edit app, columns, rows))
     :dimensions => dimensions.show(edit app)
   })
 

@@ -336,15 +336,17 @@ test "long figures don't push the gaps' names out of their table" {
   expect screen.contains("│Seat lift") and screen.contains("│Knob clearance")
 }
 
-test "a gap's row has all of its name, figures and verdict, on 60 columns or more" {
+test "a gap's row has all of its name, worst case and verdict, on 60 columns or more" {
   name = each("Lift", "Steam valve seat lift when open")
   size = each("1", "110.125", "-987.654321")
   var app = App.new(Sheet {})
   keys = "2apin\ta\tb\t{size}\t0.1\r1a{name}\ta\tb\t{size}\t{size}\r"
-  screen = type_into(edit app, keys, (each(60, 70, 80, 132), 24))
+  width = each(60, 70, 80, 132)
+  screen = type_into(edit app, keys, (width, 24))
 
   shown = screen.cut_text("╰").0.replace("│", " ").words().list()
   limits = (app.analysis.figures(0) else panic("it has a chain")).limits
-  row = "{name} {look.limits_text(limits, app.analysis.places)} tight or loose ~100%"
+  row = "{name} {look.limits_text(limits, app.analysis.places)} tight or loose"
   for word in row.words() { expect shown.has(word) }
+  if width >= 80 { expect shown.has("~100%") }
 }

@@ -1,4 +1,5 @@
 // The page of gaps: a table of them all, and the details of the one that's selected.
+import unicode
 import extra/term_ui as ui
 import extra/tui { Style }
 import ../analysis { Analysis }
@@ -7,13 +8,19 @@ import ../estimate
 import ./gap_details
 import ./look
 
-const columns = [
-  ui.TableColumn { title: "Gap" },
-  ui.TableColumn { title: "Needs", width: :fit },
-  ui.TableColumn { title: "Worst case", width: :fit },
-  ui.TableColumn { title: "Verdict", width: :fit },
-  ui.TableColumn { title: "Est. misses", width: :fit },
-]
+table Column | title: Str {
+  gap        | "Gap"
+  needs      | "Needs"
+  worst_case | "Worst case"
+  verdict    | "Verdict"
+  misses     | "Est. misses"
+}
+
+// A name that's longer than this may have to wrap.
+const min_name_width = 16
+
+// In less room than this, a wrapped name would take up the whole table, so it's cut off.
+const min_wrap_width = 8
 
 const welcome = """
   There are no gaps yet. A gap is the room that the assembly needs between two surfaces.
@@ -21,16 +28,13 @@ const welcome = """
   Press 2 to enter the parts' dimensions, or a to add a gap.
   """
 
-pub fn show(edit app: App, screen_rows: Size) {
+pub fn show(edit app: App, screen_columns: Size, screen_rows: Size) {
   if ui.is_pressed(:char('a'), help: "add") { app.open_form(:gap(none)) }
   count = app.sheet().gaps.size
   if count == 0 { return look.empty_page("Gaps", welcome) }
 
-  ui.panel("Gaps, in mm", height: look.list_height(count, screen_rows), () => {
-    app.selected_gap = ui.table_list("gaps", columns, count, app.selected_gap, (row, column) => {
-      (text, style) = cell(app.analysis.value, row, column)
-      ui.label(text + " ", style: style)
-    })
+  ui.panel("Gaps, in mm", height: look.list_height(screen_rows), () => {
+    app.selected_gap = gap_table(app.analysis.value, app.selected_gap, screen_columns - 2)
   })
 
   gap = app.sheet().gaps.get(app.selected_gap) else return
@@ -43,22 +47,55 @@ pub fn show(edit app: App, screen_rows: Size) {
   if ui.is_pressed(:char('s'), help: "suggest") { app.open_suggestions() }
 }
 
-fn cell(analysis: Analysis, row: Size, column: Size) -> (Text, Style) {
+// Returns the row that's selected.
+fn gap_table(analysis: Analysis, selected: Size, width: Int) -> Size {
+  // Long figures mustn't crowd out the names, so the columns that matter least give way.
+  widths = Column.all.map(column => width_of(analysis, column))
+  var shown = copy Column.all[..], name_width = width - widths[1..].sum(each => each + 1)
+  for column in [Column.needs, Column.misses] {
+    if name_width >= min(widths[0], min_name_width) { break }
+    shown.retain(each => each != column)
+    name_width += widths[Int(column)] + 1
+  }
+
+  columns = shown.map(column => ui.TableColumn {
+    title: column.title,
+    width: :fixed(if column is :gap { max(name_width, 0) } else { widths[Int(column)] }),
+  })
+
+  ui.table_list("gaps", columns, analysis.findings.size, selected, height: :fit, (row, at) => {
+    (text, style) = cell(analysis, row, shown[at])
+    wraps = shown[at] is :gap and name_width >= min_wrap_width
+    if wraps { ui.text(text, style: style) } else { ui.label(text, style: style) }
+  })
+}
+
+// This includes a space after the widest cell.
+fn width_of(analysis: Analysis, column: Column) -> Size {
+  var width = column.title.size
+  for row in 0..analysis.findings.size {
+    width = max(width, unicode.display_width(cell(analysis, row, column).0))
+  }
+
+  width + 1
+}
+
+fn cell(analysis: Analysis, row: Size, column: Column) -> (Text, Style) {
   gap = analysis.sheet.gaps[row]
-  if column == 0 { return (gap.name.spelling, look.plain) }
-  if column == 1 {
+  if column is :gap { return (gap.name.spelling, look.plain) }
+  if column is :needs {
     return (look.need_text(gap.need, analysis.places), look.plain)
   }
 
   figures = analysis.figures(row) else {
     flag = if analysis.findings[row] is :missing { "NO CHAIN" } else { "CHAINS COMPETE" }
-    return (if column == 3 { flag } else { "" }, look.flagged)
+    return (if column is :verdict { flag } else { "" }, look.flagged)
   }
 
   verdict = figures.limits.verdict(gap.need)
   match column {
-    2 => (look.limits_text(figures.limits, analysis.places), look.plain)
-    3 => (verdict.label, look.verdict_style(verdict))
+    :worst_case => (look.limits_text(figures.limits, analysis.places), look.plain)
+    :verdict => (verdict.label, look.verdict_style(verdict))
     else => (estimate.share_text(figures.estimate.share_missing(gap.need)), look.estimated)
   }
 }

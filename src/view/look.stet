@@ -72,10 +72,8 @@ pub fn details(title: Str, row: Size, revision: Size, lines_for_width: fn(Size) 
   )
 }
 
-// The height of a panel with a table of this many rows, which leaves room for the details below it.
-pub fn list_height(count: Size, screen_rows: Size) -> ui.Length {
-  :fixed(min(count + 3, max(screen_rows * 2 / 5, 4)))
-}
+// The height of a panel with a table, which leaves room for the details below it.
+pub fn list_height(screen_rows: Size) -> ui.Length { :at_most(max(screen_rows * 2 / 5, 4)) }
 
 pub fn empty_page(title: Str, message: Str) {
   ui.panel(title, height: :fill, padding: (2, 1), () => ui.text(message))

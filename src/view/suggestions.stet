@@ -28,12 +28,19 @@ pub fn show(edit app: App, screen_rows: Size) {
   }
 
   if not remarks.is_empty() { ui.text(remarks, style: look.flagged) }
-  ui.panel(title, height: look.list_height(count, screen_rows - screen_rows / 6), () => {
+  ui.panel(title, height: look.list_height(screen_rows - screen_rows / 6), () => {
     selected = app.selected_suggestion
-    app.selected_suggestion = ui.table_list("changes", columns, count, selected, (row, column) => {
-      text = list_text(analysis.value, advice.suggestions[row], column)
-      ui.label(text, align: columns[column].align)
-    })
+    app.selected_suggestion = ui.table_list(
+      "changes",
+      columns,
+      count,
+      selected,
+      height: :fit,
+      (row, column) => {
+        text = list_text(analysis.value, advice.suggestions[row], column)
+        ui.label(text, align: columns[column].align)
+      },
+    )
   })
 
   changes = advice.suggestions[app.selected_suggestion].changes
