@@ -75,3 +75,11 @@ test "a sheet that can't be saved is printed even if the terminal can't be put b
   Terminal.set_input_mode.answer_next(:failed(:other))
   expect main() == 1 and Stdout.out.contains(`"name": "Knob clearance"`)
 }
+
+test "a name from a file can't send the terminal a command when the sheet is printed" {
+  run_as_written()
+  Fs.files["valve.json"] = steam_valve_json.replace("Knob clearance", `\u009b2J`)
+  Fs.free_bytes = 0
+  Stdin.after(1s, "dq")
+  expect main() == 1 and Stdout.out.contains(`"name": "\u009b2J"`)
+}
