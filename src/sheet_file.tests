@@ -100,3 +100,16 @@ test "a failing disk or a power cut leaves a whole sheet, and no older than the 
   found = open("valve.json").1
   expect found == Sheet { ..sheet, budget: found.budget } and oldest <= (found.budget else 0) <= 8
 }
+
+test "a sheet's text is safe to print and reads back, whatever characters a name has" {
+  var typed = ""
+  for code in 0..0x11_0000 {
+    if Char.of(u32(code)) is some(c) and (code < 0x3000 or c.is_unsafe_to_print()) {
+      typed.push_char(c)
+    }
+  }
+
+  sheet = Sheet { bought_in: [named(typed)] }
+  for c in to_json(sheet).chars { expect c == '\n' or not c.is_unsafe_to_print() }
+  expect json.decode_saved<Sheet>(to_json(sheet)) == sheet
+}
