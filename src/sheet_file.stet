@@ -28,7 +28,19 @@ pub fn open(path: Path) -> (SheetFile, Sheet) {
   (SheetFile { path, ours: [contents] }, sheet)
 }
 
-pub fn to_json(sheet: Sheet) -> Text { json.pretty(json.encode(sheet)) + "\n" }
+// This may be printed, so it also escapes the characters that JSON allows but a terminal obeys.
+pub fn to_json(sheet: Sheet) -> Text {
+  var escaped = ""
+  for c in json.encode(sheet).chars {
+    if c.is_unsafe_to_print() {
+      for unit in "{c}".to_utf16() { escaped.add("\\u{unit.hex(4)}") }
+    } else {
+      escaped.push_char(c)
+    }
+  }
+
+  json.pretty(escaped) + "\n"
+}
 
 pub fn SheetFile.save(edit self, sheet: Sheet) {
   claim never uses files except [io.update]
