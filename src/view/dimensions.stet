@@ -42,7 +42,7 @@ pub fn show(edit app: App) {
     )
   })
 
-  dimension = app.sheet().dimensions.get(app.selected_dimension) else return
+  dimension = app.sheet().dimensions[app.selected_dimension]
   ui.column(height: :fixed(details_rows), () => {
     look.details(look.dimension_text(dimension), app.selected_dimension, app.revision, _ => {
       detail_lines(app.analysis.value, app.selected_dimension)

@@ -37,7 +37,7 @@ pub fn show(edit app: App, screen_columns: Size, screen_rows: Size) {
     app.selected_gap = gap_table(app.analysis.value, app.selected_gap, screen_columns - 2)
   })
 
-  gap = app.sheet().gaps.get(app.selected_gap) else return
+  gap = app.sheet().gaps[app.selected_gap]
   look.details("{gap.name}: {gap.from} → {gap.to}", app.selected_gap, app.revision, width => {
     gap_details.lines(app.analysis.value, app.selected_gap, width)
   })
