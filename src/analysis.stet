@@ -26,6 +26,8 @@ pub fn Analysis.new(take sheet: Sheet) -> Analysis {
 pub data Figures { limits: Limits, estimate: Estimate }
 
 pub fn Figures.of(sheet: Sheet, links: [Link]) -> Figures {
+  claim worst_case.are_exact(result.limits, sheet.dimensions, links)
+
   Figures {
     limits: worst_case.limits(sheet.dimensions, links),
     estimate: estimate.of(sheet.dimensions, links),
@@ -60,6 +62,9 @@ pub fn Analysis.figures(self, gap: Size) -> Figures? {
 
 // The indexes of the gaps that have no chain, or competing ones.
 pub fn Analysis.flagged(self) -> List<Size> {
+  // A suggestion's report leaves these gaps out, so its warning about them must miss none.
+  claim every gap in 0..@findings.size { result.has(gap) == (@findings[gap] is not :one(_)) }
+
   var flagged = List<Size>()
   for gap, finding in @findings {
     if finding is not :one(_) { flagged.push(gap) }

@@ -1,6 +1,7 @@
 // The state of the interface, and what the user can do to it. There are no ports here.
 import ./analysis { Analysis }
 import ./form { Form, Subject }
+import ./name { Name }
 import ./sheet { Sheet, total_cents }
 import ./suggest { Advice }
 import ./tighten
@@ -104,6 +105,12 @@ pub fn App.delete_dimension(edit self) {
 }
 
 pub fn App.toggle_bought_in(edit self) {
+  // It's the selected dimension's part whose mark changes, and no other's.
+  claim every other: Name {
+    (@sheet().is_bought_in(other) != (old @sheet()).is_bought_in(other))
+      == (other.key == (old @sheet()).dimensions[old @selected_dimension].part.key)
+  }
+
   var sheet = copy @sheet()
   part = @sheet().dimensions[@selected_dimension].part
   sheet.toggle_bought_in(part)

@@ -63,6 +63,11 @@ fn offers_text(offers: [Offer]) -> Text {
 
 // Fails with the first field that's wrong.
 pub fn Form.applied_to(self, take sheet: Sheet) -> Sheet {
+  // Nothing that's typed into a form takes a part's bought-in mark away.
+  claim if succeeds {
+    every part in (old sheet).bought_in { result.is_bought_in(part) }
+  }
+
   match @subject {
     :dimension(some(index)) => sheet.replace_dimension(index, @read_dimension())
     :dimension(none) => sheet.dimensions.push(@read_dimension())
