@@ -6,6 +6,23 @@
   for the next.
 - **Should a suggestion aim at the worst case or at the estimate?** Here it aims at the worst case,
   since the complaint is that acceptable parts jam. Its effect on the estimate is shown beside that.
+  With lopsided tolerances, the two can disagree. For 10 ±0.1 and a need of 9.91 or more, a price for
+  -0.085/-0.095 is offered first, though the estimated misses go from 0.35% to 50%. Another gap can
+  go from "can be tight" to "never fits". Such changes could be withheld, or get a warning.
+- **May a suggestion move a tolerance, as well as narrow it?** Here a priced tolerance is only
+  suggested if it lies inside the present one, so that no other gap's worst case grows. A price for
+  ±0.02 is then ignored on a dimension of +0.2/0, even if it would cure the gap, and only that
+  dimension's details say so. It could be offered, with its harm to other gaps shown.
+- **What should happen when a bought-in part's dimension is moved to another part?** Here it takes
+  that part's mark if the part exists, so suggestions may then alter it. If the name is new, the new
+  part is marked as bought in. The form could ask instead.
+- **Should names that look alike be one name?** Here an invisible character or another kind of
+  hyphen, as in a pasted name, makes a second part, which isn't bought in. The form says "new part".
+- **Should a loop of dimensions be flagged if it offers no gap a second chain?** Here it isn't, even if its
+  sizes contradict each other, so that no such part could be made.
+- **Where should a sheet go if it can't be saved?** Here it's printed on quitting, so closing the
+  terminal's window while it says NOT SAVED loses the changes. It could go to a second file, which
+  the program isn't now allowed to write.
 - **How do sizes vary within a tolerance?** The spec doesn't say. The estimate takes each dimension
   as independent and normal, centered in its tolerance, with the limits three standard deviations
   away.
@@ -30,13 +47,10 @@
 - Names ignore case and extra spaces. Surface names are shared by all parts.
 - A tolerance that could be read in two ways is refused, such as `+0.05` or `0.05/0.02`.
 - A gap that's exactly at its limit fits.
-- Two chains compete even if their sizes agree. If there are more, two are shown. A loop of
-  dimensions that offers a gap no second way isn't flagged.
+- Two chains compete even if their sizes agree. If there are more, two are shown.
 - An estimate counts parts as they're machined, before inspection. So a gap that fits in the worst
   case can still show a small share of misses.
-- Being bought in belongs to a part's name. The mark stays if the part's dimensions are deleted, and
-  follows a dimension that's moved to a part with a new name.
-- A priced tolerance is only suggested if it lies inside the present one.
+- Being bought in belongs to a part's name. The mark stays if the part's dimensions are deleted.
 - A dimension costs the lowest price that's listed for its present tolerance, or nothing if there's
   none. A change costs the difference. To take one back later, edit the tolerance.
 - With no budget, everything is affordable. Edits by hand may go over the budget, which then shows
@@ -50,7 +64,7 @@
 - Changes that would leave the middle of a gap's range outside its need aren't suggested, since finer
   parts would only miss more reliably. Nominal sizes are never changed by a suggestion.
 - If a chain has too many combinations of prices to try, the suggestions say that a better one may
-  exist.
+  exist. On a chain of thousands of priced dimensions, it can be much better.
 - A suggestion lists every flagged gap as one on which its effect is unknown.
 - Undo goes back to the start of the session. Deleting doesn't ask first.
 - A file that isn't a valid sheet is refused and left alone. A new one is created at the first change.
