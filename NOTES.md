@@ -1,31 +1,7 @@
 # Notes
 
 ## Open questions
-- **Is the budget for one gap or for the whole assembly?** The spec only says "affordable". Here it's
-  one sum for all the finer machining in an assembly, so money that's spent on one gap isn't there
-  for the next.
-- **Should a suggestion aim at the worst case or at the estimate?** Here it aims at the worst case,
-  since the complaint is that acceptable parts jam. Its effect on the estimate is shown beside that.
-  With lopsided tolerances, the two can disagree. For 10 ±0.1 and a need of 9.91 or more, a price for
-  -0.085/-0.095 is offered first, though the estimated misses go from 0.35% to 50%. Another gap can
-  go from "can be tight" to "never fits". Such changes could be withheld, or get a warning.
-- **May a suggestion move a tolerance, as well as narrow it?** Here a priced tolerance is only
-  suggested if it lies inside the present one, so that no other gap's worst case grows. A price for
-  ±0.02 is then ignored on a dimension of +0.2/0, even if it would cure the gap, and only that
-  dimension's details say so. It could be offered, with its harm to other gaps shown.
-- **What should happen when a bought-in part's dimension is moved to another part?** Here it takes
-  that part's mark if the part exists, so suggestions may then alter it. If the name is new, the new
-  part is marked as bought in. The form could ask instead.
-- **Should names that look alike be one name?** Here an invisible character or another kind of
-  hyphen, as in a pasted name, makes a second part, which isn't bought in. The form says "new part".
-- **Should a loop of dimensions be flagged if it offers no gap a second chain?** Here it isn't, even if its
-  sizes contradict each other, so that no such part could be made.
-- **Where should a sheet go if it can't be saved?** Here it's printed on quitting, so closing the
-  terminal's window while it says NOT SAVED loses the changes. It could go to a second file, which
-  the program isn't now allowed to write.
-- **How do sizes vary within a tolerance?** The spec doesn't say. The estimate takes each dimension
-  as independent and normal, centered in its tolerance, with the limits three standard deviations
-  away.
+None.
 
 ## Rules that must always hold
 1. If every part is within its tolerances, the gap is within the worst case that I was shown. Those
@@ -36,6 +12,9 @@
 5. A suggestion never takes me over my budget, or further over it.
 6. Before I accept a suggestion, I can see what it does to every gap that shares its parts.
 7. What I've entered is never lost or overwritten without my being told.
+8. No suggestion that harms a gap is accepted until I've been warned and have pressed `y`.
+9. A warning that rests on an estimate is shown as an estimate, and changes no limit or verdict.
+10. Editing a dimension never takes it from bought in to made here without my being asked.
 
 ## Other rules
 - Lengths have up to 6 decimals and are at most 1,000,000 mm either way. Prices have up to 2 decimals
@@ -44,17 +23,26 @@
   and at least two.
 - If the table of gaps has too little room for their names, it leaves out the needs, which are in
   the details too, and then the estimated misses.
-- Names ignore case and extra spaces. Surface names are shared by all parts.
+- Names ignore case and extra spaces. Surface names are shared by all parts. Names that only look
+  alike, as with an invisible character or another kind of hyphen, are different names.
 - A tolerance that could be read in two ways is refused, such as `+0.05` or `0.05/0.02`.
 - A gap that's exactly at its limit fits.
 - Two chains compete even if their sizes agree. If there are more, two are shown.
+- A loop of dimensions that gives no gap a second chain isn't flagged, even if its sizes disagree.
+- Estimates take sizes as normal, independent and centered in their tolerances, with the limits at
+  three standard deviations.
 - An estimate counts parts as they're machined, before inspection. So a gap that fits in the worst
   case can still show a small share of misses.
 - Being bought in belongs to a part's name. The mark stays if the part's dimensions are deleted.
+- Saving a form that moves a bought-in part's dimension to an existing made-here part asks first, and
+  says that suggestions could then alter it. `n` or Esc goes back to the form as it was typed. Other
+  edits don't ask. If the part's name is new, the new part is marked as bought in.
 - A dimension costs the lowest price that's listed for its present tolerance, or nothing if there's
   none. A change costs the difference. To take one back later, edit the tolerance.
+- One budget covers the whole assembly, so money that's spent on one gap isn't there for the next.
 - With no budget, everything is affordable. Edits by hand may go over the budget, which then shows
   in red. Suggestions that cost nothing or save money are still offered then.
+- Suggestions aim at the worst case. Harm doesn't change which are offered, or their order.
 - The first suggestion is the cheapest cure, or else the affordable changes that come closest and
   leave the gap's middle within its need. Of those that come equally close, it's the cheapest.
   Single changes follow, by how much of the worst case's excess they remove for the money. Those
@@ -63,11 +51,23 @@
   for less and would free some of the budget.
 - Changes that would leave the middle of a gap's range outside its need aren't suggested, since finer
   parts would only miss more reliably. Nominal sizes are never changed by a suggestion.
+- A suggestion harms an unflagged gap, even the one being cured, if that gap doesn't fit afterwards,
+  and either its verdict turns to "never fits" or its estimated misses, as they're shown, are higher
+  than before. ~100 ppm and ~0.01% are equally high. If both apply, the harm is by the verdict.
+- A harmful suggestion is marked in its row, as an estimate unless some harm is by the verdict. Its
+  details begin with each gap that it harms, and whether that's by the verdict or by the estimate.
+- Enter on a harmful suggestion asks, and says how many gaps are harmed. `n` or Esc goes back to the
+  list. One Enter accepts a harmless suggestion.
+- At either question, only `y` makes the change, as one step for undo. Enter does nothing there.
+- A suggestion never moves a tolerance outside its present limits. The suggestions page names each
+  made-here dimension in the gap's chain that has a price which is narrower than its tolerance but
+  isn't inside it, and says why that price isn't used, whether or not there's anything to suggest.
+  Prices that are as wide or wider aren't mentioned.
 - If a chain has too many combinations of prices to try, the suggestions say that a better one may
-  exist. On a chain of thousands of priced dimensions, it can be much better.
+  exist. On a chain of thousands of priced dimensions, it can be much better, and that's accepted.
 - A suggestion lists every flagged gap as one on which its effect is unknown.
 - Undo goes back to the start of the session. Deleting doesn't ask first.
 - A file that isn't a valid sheet is refused and left alone. A new one is created at the first change.
 - A save that fails is shown, and tried again every 5 seconds. A file that something else has changed
   isn't overwritten. If the sheet is still unsaved on quitting, it's printed, and the exit code
-  is 1.
+  is 1. It goes to no second file.
