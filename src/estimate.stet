@@ -7,6 +7,10 @@ import ./units { Mm }
 
 const sigmas = 3.0
 
+// The number in a share's text, and what can be around it.
+type ShareNumber = Decimal(2)
+const share_marks = ascii_set("~% pm")
+
 pub data Estimate { mean: F64, deviation: F64 }
 
 pub fn variance(dimension: Dimension) -> F64 {
@@ -57,4 +61,12 @@ pub fn share_text(share: F64) -> Text {
   }
 
   "~{(share * 1_000_000.0).to_fixed(0)} ppm"
+}
+
+// A share as it's shown, in parts per million. It's read back from the text, so that the two can't
+// round differently.
+pub fn shown_ppm(share: F64) -> Int {
+  text = share_text(share)
+  number = ShareNumber.read(text.trim_chars(share_marks)) else panic("a share is shown as a number")
+  if text.ends_with("%") { number.units * 100 } else { number.units / 100 }
 }

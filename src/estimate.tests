@@ -34,3 +34,21 @@ test share_text {
   0.0455    => "~4.55%"
   1.0       => "~100%"
 }
+
+test shown_ppm {
+  0.0000004 => 0
+  0.0000634 => 63
+  0.0000996 => 100
+  0.000149  => 100
+  0.000151  => 200
+  0.09999   => 100_000
+  0.104     => 100_000
+  0.106     => 110_000
+  1.0       => 1_000_000
+}
+
+test "a larger share is never shown as a smaller one" (first: u32, second: u32) {
+  scale = F64(u32.max_value()) * each(1.0, 8.0, 5000.0)
+  (low, high) = (F64(min(first, second)) / scale, F64(max(first, second)) / scale)
+  expect shown_ppm(low) <= shown_ppm(high)
+}

@@ -48,3 +48,32 @@ pub const steam_valve_json: [u8] = embed "../examples/steam-valve.json"
 pub fn steam_valve() -> Sheet {
   json.decode_saved<Sheet>(steam_valve_json) catch _ { panic("the example doesn't load") }
 }
+
+// A gap from a to b.
+pub fn gap_named(name: Str, at_least: Length?, at_most: Length?) -> Gap {
+  Gap { ..gap("a", "b", at_least, at_most), name: named(name) }
+}
+
+// The cure for Lift harms Lift by the estimate, and Reach by the verdict.
+pub fn lopsided_stem() -> Sheet {
+  Sheet {
+    dimensions: dimensions(["stem a b 10 0.1 -0.085/-0.095=1"]),
+    gaps: [gap_named("Lift", 9.91, none), gap_named("Reach", 9.95, none)],
+  }
+}
+
+// The cure for Play harms each of the other gaps, by the estimate.
+pub fn one_sided_groove(others: [Text]) -> Sheet {
+  Sheet {
+    dimensions: dimensions(["groove a b 2.2 +0.2/0 +0.1/0=0.50"]),
+    gaps: [gap_named("Play", none, 2.30)] + others.map(name => gap_named(name, 2.25, none)),
+  }
+}
+
+// The cure for Lift raises its estimated misses, but makes it fit.
+pub fn stem_and_cap() -> Sheet {
+  Sheet {
+    dimensions: dimensions(["stem a b 10 0.1 -0.07/-0.09=1", "cap b c 5 0.1"]),
+    gaps: [Gap { ..gap("a", "c", 14.81, none), name: named("Lift") }],
+  }
+}
