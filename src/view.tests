@@ -1,5 +1,7 @@
 // A Session runs the view with no terminal.
-import ./samples { dimension, dimensions, gap, named, steam_valve }
+import ./samples {
+  dimension, dimensions, gap, lopsided_stem, named, one_sided_groove, stem_and_cap, steam_valve,
+}
 import ./units
 
 const clear = "\x15"
@@ -217,7 +219,8 @@ test "no keys cause a panic, and undoing them all restores the sheet" (choices: 
 }
 
 test "estimates have a style of their own, which exact figures never have" {
-  var app = App.new(steam_valve()), session = ui.Session.new((80, 24))
+  sheet = each(steam_valve(), lopsided_stem(), one_sided_groove(["Room"]))
+  var app = App.new(sheet), session = ui.Session.new((80, 24))
   session.send_keys(each("", "s"))
   frame = session.render((edit provider) => with ui.View = edit provider { show(edit app) })
   for row in frame.runs() {
@@ -349,4 +352,63 @@ test "a gap's row has all of its name, worst case and verdict, on 60 columns or 
   row = "{name} {look.limits_text(limits, app.analysis.places)} tight or loose"
   for word in row.words() { expect shown.has(word) }
   if width >= 80 { expect shown.has("~100%") }
+}
+
+fn screen_after(sheet: Sheet, keys: Str, size: (Int, Int) = (80, 24)) -> Text {
+  var app = App.new(sheet)
+  type_into(edit app, keys, size)
+}
+
+fn first_details(screen: Str, count: Size) -> List<Text> {
+  lines = screen.cut_text("What it does").1 else panic("the suggestions are open")
+  lines.lines()[1..=count].map(line => line.replace("│", "").trim())
+}
+
+test "a harmful suggestion is marked, and its details begin with the gaps that it harms" {
+  stem = screen_after(lopsided_stem(), "s")
+  expect stem.contains("1 change 1.00 0.005 outside HARMFUL")
+  expect first_details(stem, 3) == [
+    "Harms Lift by the estimate: misses rise from ~0.35% to ~50%",
+    `Harms Reach by the verdict: "can be tight" turns to "never fits"`,
+    "",
+  ]
+
+  groove = screen_after(one_sided_groove(["Room"]), "s")
+  expect groove.contains("Cheapest way to fit: 1 change 0.50 fits ~HARMFUL (est.)")
+  expect groove.contains("after 2.20 to 2.30 can be tight ~50%")
+  expect first_details(groove, 2)
+    == ["Harms Room by the estimate: misses rise from ~6.68% to ~50%", ""]
+}
+
+test "a harmless suggestion has no mark" {
+  screen = screen_after(each(stem_and_cap(), steam_valve()), "s" + down.repeat(each(0..7)))
+  expect screen.contains("What it does") and not screen.lower_ascii().contains("harm")
+}
+
+fn thirty_rooms() -> Sheet { one_sided_groove(List.filled_by(30, at => "Room {at + 1}")) }
+
+test "every harmed gap's name can be scrolled to" {
+  pages = List.filled_by(3, count => screen_after(thirty_rooms(), "s\t" + page_down.repeat(count)))
+  for number in 1..=30 {
+    expect pages.any(page => page.contains("Harms Room {number} by the estimate"))
+  }
+}
+
+test "a long name doesn't push the mark out of its row" {
+  var sheet = one_sided_groove(["Room"])
+  sheet.dimensions[0] = dimension("{"groove".repeat(20)} a b 2.2 +0.2/0 +0.1/0=1 +0.100001/0=2")
+  screen = screen_after(sheet, "s", (each(60, 80), 24))
+  expect screen.contains("2.00 0.000001 outside ~HARMFUL (est.)")
+}
+
+test "a row's mark follows the suggestion that's in it" {
+  var sheet = one_sided_groove(["Room"])
+  sheet.dimensions[0] = dimension("groove a b 2.2 +0.2/0 +0.1/0=0.50 +0.17/+0.03=0.10")
+  var app = App.new(sheet), session = ui.Session.new((80, 24))
+  for (keys, is_marked) in [("s", true), ("m0.1\r", false), ("m{clear}\r", true)] {
+    session.send_keys(keys, uses_alt: false)
+    frame = session.render((edit provider) => with ui.View = edit provider { show(edit app) })
+    first_row = frame.text().lines().first_where(row => row.contains("1 change"))
+    expect first_row?.contains("HARMFUL") == is_marked
+  }
 }

@@ -3,7 +3,8 @@ import extra/term_ui as ui
 import ../analysis { Analysis, Figures }
 import ../app { App }
 import ../estimate
-import ../sheet { Need }
+import ../harm { Harm }
+import ../sheet { Gap, Need }
 import ../suggest { Advice, Suggestion }
 import ../tighten { Change }
 import ../units { length_text }
@@ -13,7 +14,10 @@ const columns = [
   ui.TableColumn { title: "Change" },
   ui.TableColumn { title: "Cost", width: :fit, align: :right },
   ui.TableColumn { title: " Worst case", width: :fit },
+  ui.TableColumn { title: "", width: :fit },
 ]
+
+const mark_column = 3
 
 pub fn show(edit app: App, screen_rows: Size) {
   advising = app.advising else return
@@ -37,7 +41,13 @@ pub fn show(edit app: App, screen_rows: Size) {
       selected,
       height: :fit,
       (row, column) => {
-        text = list_text(analysis.value, advice.suggestions[row], column)
+        suggestion = advice.suggestions[row]
+        if column == mark_column {
+          id = "{app.revision} {advising.gap} {row}"
+          return show_mark(id, analysis.value, suggestion.changes)
+        }
+
+        text = list_text(analysis.value, suggestion, column)
         ui.label(text, align: columns[column].align)
       },
     )
@@ -45,7 +55,10 @@ pub fn show(edit app: App, screen_rows: Size) {
 
   changes = advice.suggestions[app.selected_suggestion].changes
   look.details("What it does", app.selected_suggestion, app.revision, _ => {
-    change_lines(analysis.value, changes) + [line("")] + effect_lines(analysis.value, changes)
+    harm_lines(analysis.value, changes)
+      + change_lines(analysis.value, changes)
+      + [line("")]
+      + effect_lines(analysis.value, changes)
   })
 
   if ui.is_pressed(:enter, help: "accept") { app.accept_suggestion() }
@@ -85,6 +98,54 @@ fn summary(analysis: Analysis, suggestion: Suggestion) -> Text {
       change = suggestion.changes[0]
       dimension = analysis.sheet.dimensions[change.index]
       "{change.tolerance.text(analysis.places)} on {look.dimension_text(dimension)}"
+    }
+  }
+}
+
+fn harms_of(analysis: Analysis, changes: [Change]) -> List<Harm> {
+  harm.done_by(changes, analysis) catch _ { panic("a suggestion can be applied") }
+}
+
+// What a row says about harm. It isn't known until the row is first drawn.
+type Mark = unknown | harmless | by_verdict | by_estimate
+
+fn read_mark(bytes: [u8]) -> Mark? { Mark.from_name(try bytes.utf8()) }
+fn write_mark(mark: Mark, edit bytes: List<u8>) { bytes.extend(mark.name) }
+
+fn mark_for(harms: [Harm]) -> Mark {
+  if harms.is_empty() { return :harmless }
+  if harms.any(each => each.basis is :verdict) { :by_verdict } else { :by_estimate }
+}
+
+// A mark takes a look at every gap, which is too slow to repeat for each row at each key on a large
+// sheet. So it's kept for as long as `id` stands for the same changes to the same sheet.
+fn show_mark(id: Str, analysis: Analysis, changes: [Change]) {
+  ui.with_state("mark", id, Mark.unknown, read_mark, write_mark, (edit mark) => {
+    if mark is :unknown { mark = mark_for(harms_of(analysis, changes)) }
+    if mark is :by_verdict { ui.label(" HARMFUL", style: look.bad) }
+    if mark is :by_estimate { ui.label(" ~HARMFUL (est.)", style: look.estimated) }
+  })
+}
+
+fn harm_lines(analysis: Analysis, changes: [Change]) -> List<Line> {
+  lines =
+    harms_of(analysis, changes).map(each => harm_line(analysis.sheet.gaps[each.effect.gap], each))
+  if lines.is_empty() { lines } else { lines + [line("")] }
+}
+
+fn harm_line(gap: Gap, harm: Harm) -> Line {
+  (before, after) = (harm.effect.before, harm.effect.after)
+  match harm.basis {
+    :verdict => {
+      (was, turns_to) = (before.limits.verdict(gap.need), after.limits.verdict(gap.need))
+      line(
+        "Harms {gap.name} by the verdict: \"{was.label}\" turns to \"{turns_to.label}\"",
+        look.bad,
+      )
+    }
+    :estimate => {
+      misses = "{misses_text(before, gap.need)} to {misses_text(after, gap.need)}"
+      line("Harms {gap.name} by the estimate: misses rise from {misses}", look.estimated)
     }
   }
 }
@@ -133,6 +194,10 @@ fn figure_cells(figures: Figures, need: Need, places: Size) -> Line {
   [
     cell(look.limits_text(figures.limits, places)),
     cell(verdict.label, look.verdict_style(verdict)),
-    cell(estimate.share_text(figures.estimate.share_missing(need)), look.estimated),
+    cell(misses_text(figures, need), look.estimated),
   ]
+}
+
+fn misses_text(figures: Figures, need: Need) -> Text {
+  estimate.share_text(figures.estimate.share_missing(need))
 }
