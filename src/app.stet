@@ -1,6 +1,7 @@
 // The state of the interface, and what the user can do to it. There are no ports here.
 import ./analysis { Analysis }
 import ./form { Form, Subject }
+import ./harm { Harm }
 import ./name { Name }
 import ./sheet { Sheet, total_cents }
 import ./suggest { Advice }
@@ -20,6 +21,9 @@ spec fn Advising.is_up_to_date(self, analysis: Analysis) -> Bool {
     and every each in @advice.suggestions { each.is_as_shown(analysis.sheet, links, gap.need) }
 }
 
+// A change that waits for a yes: why it does, and the sheet as it would be.
+pub data Question { harms: List<Harm>, sheet: Sheet, description: Text }
+
 // The state is copied for each key, so whatever is large is frozen.
 pub type App {
   pub readonly analysis: Frozen<Analysis>,
@@ -28,6 +32,8 @@ pub type App {
   history: Frozen<List<Past>> = Frozen.of(List<Past>()),
   // This is dropped whenever the sheet changes, since it would be out of date.
   pub readonly advising: Advising? = none,
+  // So is this.
+  pub readonly question: Frozen<Question>? = none,
   pub page: Page = :gaps,
   pub selected_gap: Size = 0,
   pub selected_dimension: Size = 0,
@@ -57,6 +63,7 @@ fn App.show_sheet(edit self, take sheet: Sheet) {
   @selected_dimension = min(@selected_dimension, max(sheet.dimensions.size - 1, 0))
   @analysis = Frozen.of(Analysis.new(sheet))
   @advising = none
+  @question = none
   @revision += 1
 }
 
@@ -177,10 +184,12 @@ pub fn App.open_suggestions(edit self) {
 
 pub fn App.close_suggestions(edit self) { @advising = none }
 
+// A suggestion that harms a gap is only asked about.
 pub fn App.accept_suggestion(edit self) {
-  // The sheet gets the selected changes and no others, for the cost and with the result shown.
+  // The sheet gets the selected changes and no others, for the cost and with the result shown. If
+  // there's a question, that's the sheet that a yes gives.
   claim if old @advising is some(open) {
-    (before, after) = (old @sheet(), @sheet())
+    (before, after) = (old @sheet(), @question?.sheet else @sheet())
     chosen = open.advice.suggestions[old @selected_suggestion]
     after == Sheet { ..before, dimensions: after.dimensions }
       and after.dimensions == tighten.tightened(before.dimensions, chosen.changes)
@@ -202,5 +211,18 @@ pub fn App.accept_suggestion(edit self) {
   }
 
   count = suggestion.changes.size.with_noun("tolerance", "tolerances")
-  @change_to(sheet, "Tightened {count} for {suggestion.cost}")
+  description = "Tightened {count} for {suggestion.cost}"
+  harms = harm.between(@analysis.value, sheet)
+  if harms.is_empty() {
+    @change_to(sheet, description)
+  } else {
+    @question = Frozen.of(Question { harms, sheet, description })
+  }
 }
+
+pub fn App.say_yes(edit self) {
+  question = @question.take() else return
+  @change_to(question.sheet, question.description)
+}
+
+pub fn App.say_no(edit self) { @question = none }

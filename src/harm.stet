@@ -2,8 +2,7 @@
 // cases. Narrowing a one-sided tolerance moves its middle.
 import ./analysis { Analysis, Effect, Figures }
 import ./estimate
-import ./sheet { Need }
-import ./tighten { Change }
+import ./sheet { Need, Sheet }
 
 // What a warning rests on.
 pub type Basis =
@@ -26,9 +25,8 @@ fn basis_of(before: Figures, after: Figures, need: Need) -> Basis? {
   if shown_misses(after, need) > shown_misses(before, need) { :estimate } else { none }
 }
 
-// The gaps that these changes harm, in the sheet's order.
-pub fn done_by(changes: [Change], analysis: Analysis) -> List<Harm> {
-  changed = tighten.apply(analysis.sheet, changes)
+// The gaps that are harmed, in the sheet's order. `changed` differs only in its tolerances.
+pub fn between(analysis: Analysis, changed: Sheet) -> List<Harm> {
   var harms = List<Harm>()
   for gap, finding in analysis.findings {
     :one(links) = finding else continue

@@ -1,11 +1,11 @@
 import ./samples { dimensions, gap, gap_named, lopsided_stem, one_sided_groove, stem_and_cap }
-import ./sheet { Sheet }
+import ./tighten { Change }
 import ./worst_case
 
 // What buying the first dimension's first price does.
 fn harms_on(sheet: Sheet) -> List<Text> {
   change = Change { index: 0, tolerance: sheet.dimensions[0].offers[0].tolerance }
-  done_by([change], Analysis.new(sheet))
+  between(Analysis.new(sheet), tighten.apply(sheet, [change]))
     .map(harm => { "{sheet.gaps[harm.effect.gap].name} by {harm.basis.name}" })
 }
 

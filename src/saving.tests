@@ -3,8 +3,9 @@ import json
 import extra/tui
 import server/scenarios { HostProcess, becomes_true, start_command, wait }
 import ./main as program
-import ./samples { steam_valve_json }
+import ./samples { lopsided_stem, steam_valve_json }
 import ./sheet { Sheet }
+import ./sheet_file
 
 fn screen(app: HostProcess) -> Text {
   var pane = tui.Pane.new(80, 24, 0)
@@ -24,10 +25,12 @@ fn start_on_valve() -> HostProcess {
   app
 }
 
-fn gaps_on_disk() -> Size {
+fn sheet_on_disk() -> Sheet {
   contents = scenarios.read_file_bytes("valve.json") else panic("the file is gone")
-  json.decode<Sheet>(contents).gaps.size
+  json.decode<Sheet>(contents)
 }
+
+fn gaps_on_disk() -> Size { sheet_on_disk().gaps.size }
 
 test "a change that's on the screen survives a power cut" with scenarios {
   scenarios.run(program.main, autostart: false, () => {
@@ -105,5 +108,21 @@ test "a save that failed is tried once more if the terminal stops working" with 
     app.close_output()
     app.type_text("2q")
     expect app.wait_for_exit(2s) == 141 and gaps_on_disk() == 4
+  })
+}
+
+test "a harmful suggestion reaches the file only after y" with scenarios {
+  scenarios.run(program.main, autostart: false, () => {
+    original = sheet_file.to_json(lopsided_stem())
+    scenarios.write_file("valve.json", original)
+    app = start_command("valve.json", has_terminal: true)
+    press(app, "", "Lift")
+    press(app, "s\r\r", "2 gaps are harmed")
+    press(app, "n", "enter accept")
+    expect scenarios.read_file("valve.json") == original
+    press(app, "\ry", "Tightened 1 tolerance for 1.00")
+    expect sheet_on_disk().spent() == 1
+    press(app, "u", "9.90 to 10.10")
+    expect scenarios.read_file("valve.json") == original
   })
 }

@@ -7,6 +7,7 @@ import ./view/editor
 import ./view/gaps
 import ./view/help
 import ./view/look
+import ./view/question
 import ./view/suggestions
 
 // This runs again after every key, so the state may only change inside a handler.
@@ -32,6 +33,7 @@ pub fn show(edit app: App) {
   if app.notice.is_empty() { ui.key_help() } else { ui.label(app.notice) }
   editor.show(edit app)
   help.show(edit app)
+  question.show(edit app)
 }
 
 fn header(edit app: App) {

@@ -412,3 +412,57 @@ test "a row's mark follows the suggestion that's in it" {
     expect first_row?.contains("HARMFUL") == is_marked
   }
 }
+
+test "Enter on a harmful suggestion only asks, however often it's pressed" {
+  var app = App.new(lopsided_stem())
+  screen = type_into(edit app, "s" + "\r".repeat(each(1, 2, 3)))
+  expect screen.contains("2 gaps are harmed") and app.revision == 0
+  expect screen.contains("│ 1 by the verdict") and screen.contains("│ ~1 by the estimate")
+}
+
+test "the question says how many gaps are harmed" {
+  expect screen_after(one_sided_groove(["Room"]), "s\r").contains("1 gap is harmed")
+  expect screen_after(thirty_rooms(), "s\r").contains("30 gaps are harmed")
+}
+
+test "n or Esc goes back to the list, where y does nothing" {
+  var app = App.new(lopsided_stem())
+  expect type_into(edit app, "s\r\r{each("n", escape)}y") == screen_after(lopsided_stem(), "s")
+  expect app.revision == 0
+}
+
+test "no other key works while the question is asked" {
+  key = each("u", "m", "2", "?", "d", " ", "\t", down, "\x1b[C", "\x1b[200~y\x1b[201~")
+  expect screen_after(lopsided_stem(), "s\r{key}") == screen_after(lopsided_stem(), "s\r")
+}
+
+test "y accepts a harmful suggestion, as one step for undo" {
+  var app = App.new(lopsided_stem())
+  accepted = type_into(edit app, "s\ry")
+  expect accepted.contains("Lift 9.910 or more 9.905 to 9.915 can be tight")
+  expect accepted.contains("Reach 9.950 or more 9.905 to 9.915 never fits")
+  expect type_into(edit app, "u").contains("Lift 9.91 or more 9.90 to 10.10")
+  expect app.sheet() == lopsided_stem()
+}
+
+test "one Enter accepts a cure that raises the misses of a gap that then fits" {
+  expect screen_after(stem_and_cap(), "s").contains("can be tight ~28 ppm")
+  expect screen_after(stem_and_cap(), "s\r")
+    .contains("Lift 14.81 or more 14.81 to 15.03 fits ~0.05%")
+}
+
+test "a warning that rests on an estimate is drawn as one, and one by the verdict isn't" {
+  (sheet, keys, text, style) = each(
+    (one_sided_groove(["Room"]), "s", "HARMFUL", look.estimated),
+    (lopsided_stem(), "s", "HARMFUL", look.bad),
+    (lopsided_stem(), "s", "Harms Lift", look.estimated),
+    (lopsided_stem(), "s", "Harms Reach", look.bad),
+    (lopsided_stem(), "s\r", "1 by the estimate", look.estimated),
+    (lopsided_stem(), "s\r", "1 by the verdict", look.bad),
+  )
+  var app = App.new(sheet), session = ui.Session.new((80, 24))
+  session.send_keys(keys)
+  frame = session.render((edit provider) => with ui.View = edit provider { show(edit app) })
+  runs = frame.runs().flat_map(row => row.filter(run => run.text.contains(text)))
+  expect runs.map(run => (run.style.color, run.style.italic)) == [(style.color, style.italic)]
+}

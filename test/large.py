@@ -9,6 +9,7 @@ import json
 import os
 import pty
 import random
+import select
 import struct
 import subprocess
 import termios
@@ -57,15 +58,18 @@ def worst_case(dimensions):
     return low, high
 
 
-def run(keys):
+def run():
+    """Accepts the first suggestion, which on this sheet harms some of the other gaps."""
     keyboard, terminal = pty.openpty()
     fcntl.ioctl(terminal, termios.TIOCSWINSZ, struct.pack("4H", 24, 80, 0, 0))
     program = subprocess.Popen([os.environ["PROGRAM"], "big.json"], stdin=terminal, stdout=terminal)
     os.close(terminal)
-    screen = b""
-    while b"Verdict" not in screen:
-        screen += os.read(keyboard, 4096)
-    os.write(keyboard, keys)
+    for prompt, keys in [(b"Verdict", b"s\r"), (b"harmed", b"yq")]:
+        screen = b""
+        while prompt not in screen:
+            assert select.select([keyboard], [], [], 60)[0], f"it didn't show {prompt}"
+            screen += os.read(keyboard, 4096)
+        os.write(keyboard, keys)
     try:
         while os.read(keyboard, 4096):
             pass
@@ -89,7 +93,7 @@ def accept_first_suggestion(least, most):
         before = json.load(file, parse_float=Decimal)["dimensions"]
 
     started = time.monotonic()
-    run(b"s\rq")
+    run()
     print(f"opened, searched and saved in {time.monotonic() - started:.1f} s")
 
     with open("big.json") as file:

@@ -103,7 +103,8 @@ fn summary(analysis: Analysis, suggestion: Suggestion) -> Text {
 }
 
 fn harms_of(analysis: Analysis, changes: [Change]) -> List<Harm> {
-  harm.done_by(changes, analysis) catch _ { panic("a suggestion can be applied") }
+  changed = tighten.apply(analysis.sheet, changes) catch _ { panic("a suggestion can be applied") }
+  harm.between(analysis, changed)
 }
 
 // What a row says about harm. It isn't known until the row is first drawn.

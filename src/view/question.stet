@@ -1,0 +1,31 @@
+// The dialog that asks before a change that could do harm.
+import extra/term_ui as ui
+import ../app { App }
+import ../harm { Harm }
+import ./look
+
+pub fn show(edit app: App) {
+  question = app.question else return
+  ui.dialog("question", "Accept a harmful suggestion?", width: :fixed(60), () => {
+    harm_counts(question.harms)
+
+    // Enter isn't a key here, so that a double press can't say yes.
+    ui.separator()
+    ui.label("y yes   n/esc go back", style: look.muted)
+    if ui.is_pressed(:char('y')) { app.say_yes() }
+    if ui.is_pressed(:char('n')) or ui.is_pressed(:escape) { app.say_no() }
+  })
+}
+
+fn harm_counts(harms: [Harm]) {
+  ui.text("{harms.size.with_noun("gap is", "gaps are")} harmed:")
+  by_verdict = harms.count(each => each.basis is :verdict)
+  by_estimate = harms.count(each => each.basis is :estimate)
+  if by_verdict > 0 {
+    ui.text("{by_verdict} by the verdict, which turns to \"never fits\"", style: look.bad)
+  }
+
+  if by_estimate > 0 {
+    ui.text("~{by_estimate} by the estimate, which shows more misses", style: look.estimated)
+  }
+}
