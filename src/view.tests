@@ -1,4 +1,5 @@
 // A Session runs the view with no terminal.
+import random
 import ./samples {
   dimension, dimensions, gap, lopsided_stem, named, one_sided_groove, stem_and_cap, steam_valve,
 }
@@ -465,4 +466,74 @@ test "a warning that rests on an estimate is drawn as one, and one by the verdic
   frame = session.render((edit provider) => with ui.View = edit provider { show(edit app) })
   runs = frame.runs().flat_map(row => row.filter(run => run.text.contains(text)))
   expect runs.map(run => (run.style.color, run.style.italic)) == [(style.color, style.italic)]
+}
+
+// Three dimensions in a row, with one-sided tolerances and prices, and four gaps near their limits.
+fn one_sided_stack(edit rng: random.Rng) -> Sheet {
+  var sheet = Sheet {}
+  for at in 0..3 {
+    prices =
+      List.filled_by(2, _ => "+0.{rng.below(20).zero_pad(2)}/+0.{rng.below(20).zero_pad(2)}=1")
+    sheet.dimensions.push(dimension("pin{rng.below(2)} {at} {at + 1} 1 +0.2/0 {prices.join(" ")}"))
+  }
+
+  for _ in 0..4 {
+    first = rng.below(3)
+    count = 1 + rng.below(3 - first)
+    limit = units.Length(units.Mm.units(count * (1_000_000 + 10_000 * rng.below(21))))
+    (from, to) = ("{first}", "{first + count}")
+    sheet.gaps.push(match rng.below(3) {
+      0 => gap(from, to, limit, none)
+      1 => gap(to, from, -limit, none)
+      else => gap(from, to, units.Length(limit - 0.1), limit)
+    })
+  }
+
+  sheet
+}
+
+// Each gap's verdict and its estimated misses in ppm, as read from the table of gaps.
+fn shown_gaps(screen: Str) -> List<(Text, Int)> {
+  screen.lines()[3..7].map(row => {
+    (figures, misses) = row.replace("│", "").trim().cut('~')
+    shown = misses else panic("the gap has an estimate")
+    number = shown.trim_suffix(" ppm").trim_suffix("%").to_float() else panic("it's a number")
+    ppm = (number * if shown.ends_with("%") { 10_000.0 } else { 1.0 }).round().to_int()
+    verdict = ["never fits", "fits"].first_where(label => figures.contains(label)) else "misses"
+    (Text(verdict), ppm else panic("it's finite"))
+  })
+}
+
+test "the warnings agree with comparing the table of gaps before and after" {
+  var rng = random.new(1), outcomes = Set<Text>()
+  for _ in 0..150 {
+    sheet = one_sided_stack(edit rng)
+    var app = App.new(sheet)
+    before = shown_gaps(type_into(edit app, ""))
+    offered = type_into(edit app, "s" + down.repeat(rng.below(3)))
+    if not offered.contains("What it does") { continue }
+
+    heading =
+      offered.lines().find_where(line => line.starts_with("│Change")) else panic("it's listed")
+    row = offered.lines()[heading + 1 + app.selected_suggestion]
+    asked = type_into(edit app, "\r")
+    is_waiting = app.sheet() == sheet
+    var harms = List<Text>()
+    for at, (verdict, misses) in shown_gaps(type_into(edit app, "y")) {
+      if verdict == "never fits" and before[at].0 != verdict {
+        harms.push("Harms {sheet.gaps[at].name} by the verdict")
+      } else if verdict != "fits" and misses > before[at].1 {
+        harms.push("Harms {sheet.gaps[at].name} by the estimate")
+      }
+    }
+
+    named_first = first_details(offered, 5).filter(line => line.starts_with("Harms"))
+    expect named_first.map(line => Text(line.cut(':').0)) == harms
+    expect is_waiting == not harms.is_empty() and app.sheet() != sheet
+    expect asked.contains("│ {harms.size.with_noun("gap is", "gaps are")} harmed") == is_waiting
+    expect row.contains("HARMFUL") == is_waiting
+    outcomes.add(harms.first()?.cut_last(' ').1 else "harmless")
+  }
+
+  expect outcomes.size == 3
 }
