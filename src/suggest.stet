@@ -242,3 +242,13 @@ fn consider(upgrades: [Upgrade], before: Limits, need: Need) -> Suggestion? {
   kind: Kind = if excess == 0 { :cure } else { :closest }
   Suggestion { kind, changes, cost: upgrades.sum(upgrade => upgrade.cost), excess }
 }
+
+// The indexes of the chain's made-here dimensions that have a price for a narrower tolerance, which
+// no suggestion uses because it isn't inside the present one.
+pub fn passed_over(sheet: Sheet, links: [Link]) -> List<Size> {
+  links.map(link => link.index).filter(index => {
+    dimension = sheet.dimensions[index]
+    dimension.offers.any(offer => offer.tolerance.is_narrower_but_outside(dimension.tolerance))
+      and not sheet.is_bought_in(dimension.part)
+  })
+}

@@ -62,6 +62,11 @@ pub fn Tolerance.is_finer_than(self, other: Tolerance) -> Bool {
   other.lower <= @lower and @upper <= other.upper and self != other
 }
 
+// Returns whether this is narrower than `other`, and yet allows a size that `other` doesn't.
+pub fn Tolerance.is_narrower_but_outside(self, other: Tolerance) -> Bool {
+  @width() < other.width() and not @is_finer_than(other)
+}
+
 // The number of decimals that it takes to write a length exactly.
 pub fn places_needed(length: Mm) -> Size {
   (_, decimals) = length.text().without_trailing_zeros().cut('.')

@@ -537,3 +537,57 @@ test "the warnings agree with comparing the table of gaps before and after" {
 
   expect outcomes.size == 3
 }
+
+fn one_sided_stem(prices: Str) -> Sheet {
+  Sheet {
+    dimensions: dimensions(["stem a b 10 +0.2/0 {prices}"]),
+    gaps: [gap("a", "b", 9.9, 10.1)],
+  }
+}
+
+test "a narrower price that's outside the tolerance is named, with or without suggestions" {
+  (cure, offered) = each(
+    ("", "There's nothing to suggest."),
+    ("+0.1/0=2", "Cheapest way to fit: 1 change 2.00 fits"),
+  )
+  screen = screen_after(one_sided_stem("0.02=1 0.1=0.10 {cure}"), "s")
+  expect screen.contains(offered)
+  expect screen.contains("not used because they don't lie inside the present tolerance")
+  expect screen.contains("│stem: a → b is +0.20/0, with ±0.02 for 1.00 │")
+}
+
+test "a price isn't mentioned if it's as wide or wider, inside, bought in or off the chain" {
+  off_chain = one_sided_stem("").dimensions + [dimension("stem b c 10 +0.2/0 0.02=1")]
+  sheet = each(
+    one_sided_stem("0.1=0.10"),
+    one_sided_stem("0.3=0.10 +0.2/0=1 +0.1/0=2 +0.2/+0.1=2"),
+    Sheet { ..one_sided_stem("0.02=1 0.1=0.10"), bought_in: [named("STEM")] },
+    Sheet { ..one_sided_stem(""), dimensions: off_chain },
+  )
+  screen = screen_after(sheet, "s")
+  expect screen.contains("Suggestions for") and not screen.contains("used")
+}
+
+test "every dimension whose price is passed over can be scrolled to" {
+  (cure, rows, tabs) = each(("", 24, 0), ("", 12, 0), ("+0.1/0=2", 24, 2), ("+0.1/0=2", 12, 1))
+  var app = App.new(Sheet {
+    dimensions: List.filled_by(30, at => dimension("pin {at} {at + 1} 1 +0.2/0 0.02=1 {cure}")),
+    gaps: [gap("0", "30", none, 33)],
+  })
+
+  var session = ui.Session.new((each(60, 80), rows)), seen = ""
+  for keys in ["s" + "\t".repeat(tabs)] + List.filled(72, Text(down)) {
+    session.send_keys(keys)
+    seen.add(
+      session.render((edit provider) => with ui.View = edit provider { show(edit app) }).text()
+    )
+  }
+
+  for at in 0..30 { expect seen.contains("pin: {at} → {at + 1} is +0.20/0") }
+}
+
+test "the arrows select a suggestion once a new budget has brought some" {
+  var app = App.new(Sheet { ..one_sided_stem("0.02=1 +0.1/0=2 +0.15/0=1"), budget: 0 })
+  _ = type_into(edit app, "sm{clear}\r{down}")
+  expect app.selected_suggestion == 1
+}

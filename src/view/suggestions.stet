@@ -4,7 +4,7 @@ import ../analysis { Analysis, Figures }
 import ../app { App }
 import ../estimate
 import ../harm { Harm }
-import ../sheet { Gap, Need }
+import ../sheet { Dimension, Gap, Need }
 import ../suggest { Advice, Suggestion }
 import ../tighten { Change }
 import ../units { length_text }
@@ -19,6 +19,9 @@ const columns = [
 
 const mark_column = 3
 
+// With fewer rows, a panel of unused prices would crowd out the details, so they end those instead.
+const min_rows_for_panel = 20
+
 pub fn show(edit app: App, screen_rows: Size) {
   advising = app.advising else return
   (analysis, advice) = (app.analysis, advising.advice)
@@ -26,9 +29,15 @@ pub fn show(edit app: App, screen_rows: Size) {
   remarks = remarks_on(advice.value).join(" ")
   if ui.is_pressed(:escape, help: "back") { return app.close_suggestions() }
 
+  unused = unused_lines(analysis.value, advising.gap)
   count = advice.suggestions.size
   if count == 0 {
-    return look.empty_page(title, "There's nothing to suggest. {remarks}")
+    message = "There's nothing to suggest. {remarks}"
+    if unused.is_empty() { return look.empty_page(title, message) }
+    return ui.component("nothing to suggest", () => {
+      ui.panel(title, padding: (2, 1), () => ui.text(message))
+      unused_panel(unused, :fill)
+    })
   }
 
   if not remarks.is_empty() { ui.text(remarks, style: look.flagged) }
@@ -54,14 +63,40 @@ pub fn show(edit app: App, screen_rows: Size) {
   })
 
   changes = advice.suggestions[app.selected_suggestion].changes
+  has_panel = not unused.is_empty() and screen_rows >= min_rows_for_panel
   look.details("What it does", app.selected_suggestion, app.revision, _ => {
     harm_lines(analysis.value, changes)
       + change_lines(analysis.value, changes)
       + [line("")]
       + effect_lines(analysis.value, changes)
+      + (if has_panel { List<Line>() } else { unused })
   })
 
+  if has_panel { unused_panel(unused, :at_most(screen_rows / 4)) }
   if ui.is_pressed(:enter, help: "accept") { app.accept_suggestion() }
+}
+
+fn unused_panel(lines: [Line], height: ui.Length) {
+  ui.panel("Prices that aren't used", height: height, () => {
+    ui.scroll_list("unused", lines.size, height: :fit, at => ui.styled_text(lines[at]))
+  })
+}
+
+fn unused_lines(analysis: Analysis, gap: Size) -> List<Line> {
+  :one(links) = analysis.findings[gap] else panic("a flagged gap has no suggestions")
+  lines = suggest.passed_over(analysis.sheet, links).map(index => {
+    line(unused_text(analysis.sheet.dimensions[index], analysis.places))
+  })
+
+  reason = "Narrower, but not used because they don't lie inside the present tolerance:"
+  if lines.is_empty() { lines } else { [line(reason, look.flagged)] + lines }
+}
+
+fn unused_text(dimension: Dimension, places: Size) -> Text {
+  unused = dimension.offers
+    .filter(offer => offer.tolerance.is_narrower_but_outside(dimension.tolerance))
+    .map(offer => "{offer.tolerance.text(places)} for {offer.price}")
+  "{look.dimension_text(dimension)} is {dimension.tolerance.text(places)}, with {unused.join(", ")}"
 }
 
 // Says why there's no cure, if there isn't one.
