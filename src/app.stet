@@ -21,8 +21,14 @@ spec fn Advising.is_up_to_date(self, analysis: Analysis) -> Bool {
     and every each in @advice.suggestions { each.is_as_shown(analysis.sheet, links, gap.need) }
 }
 
+pub type Warning =
+  // A suggestion harms these gaps.
+  | harms(List<Harm>)
+  // A bought-in part's dimension would move to a part that's made here.
+  | made_here(from: Name, to: Name)
+
 // A change that waits for a yes: why it does, and the sheet as it would be.
-pub data Question { harms: List<Harm>, sheet: Sheet, description: Text }
+pub data Question { warning: Warning, sheet: Sheet, description: Text }
 
 // The state is copied for each key, so whatever is large is frozen.
 pub type App {
@@ -127,7 +133,7 @@ pub fn App.toggle_bought_in(edit self) {
 
 pub fn App.open_form(edit self, subject: Subject) { @form = Form.new(@sheet(), subject) }
 
-// The form stays open if something in it is wrong.
+// The form stays open if something in it is wrong, or while there's a question about it.
 pub fn App.submit_form(edit self) {
   edit open = @form else return
   sheet = open.applied_to(@analysis.sheet) catch problem {
@@ -147,6 +153,14 @@ pub fn App.submit_form(edit self) {
       "Added a gap"
     }
     :budget => "Changed the budget"
+  }
+
+  if open.subject is :dimension(some(index)) {
+    (from, to) = (@analysis.sheet.dimensions[index].part, sheet.dimensions[index].part)
+    if @analysis.sheet.is_bought_in(from) and not sheet.is_bought_in(to) {
+      @question = Frozen.of(Question { warning: :made_here(from, to), sheet, description })
+      return
+    }
   }
 
   // A new budget leaves the suggestions open, to show what it buys.
@@ -216,12 +230,13 @@ pub fn App.accept_suggestion(edit self) {
   if harms.is_empty() {
     @change_to(sheet, description)
   } else {
-    @question = Frozen.of(Question { harms, sheet, description })
+    @question = Frozen.of(Question { warning: :harms(harms), sheet, description })
   }
 }
 
 pub fn App.say_yes(edit self) {
   question = @question.take() else return
+  @form = none
   @change_to(question.sheet, question.description)
 }
 

@@ -70,6 +70,14 @@ pub fn one_sided_groove(others: [Text]) -> Sheet {
   }
 }
 
+// The first dimension is the O-ring's.
+pub fn stem_and_seals() -> Sheet {
+  Sheet {
+    dimensions: dimensions(["O-ring a b 2 0.1", "gasket b c 1 0.1", "stem c d 10 0.1"]),
+    bought_in: [named("O-ring"), named("gasket")],
+  }
+}
+
 // The cure for Lift raises its estimated misses, but makes it fit.
 pub fn stem_and_cap() -> Sheet {
   Sheet {

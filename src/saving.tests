@@ -3,7 +3,7 @@ import json
 import extra/tui
 import server/scenarios { HostProcess, becomes_true, start_command, wait }
 import ./main as program
-import ./samples { lopsided_stem, steam_valve_json }
+import ./samples { lopsided_stem, steam_valve_json, stem_and_seals }
 import ./sheet { Sheet }
 import ./sheet_file
 
@@ -124,5 +124,21 @@ test "a harmful suggestion reaches the file only after y" with scenarios {
     expect sheet_on_disk().spent() == 1
     press(app, "u", "9.90 to 10.10")
     expect scenarios.read_file("valve.json") == original
+  })
+}
+
+test "a bought-in dimension is made here in the file only after y" with scenarios {
+  scenarios.run(program.main, autostart: false, () => {
+    original = sheet_file.to_json(stem_and_seals())
+    scenarios.write_file("valve.json", original)
+    app = start_command("valve.json", has_terminal: true)
+    press(app, "", "no gaps yet")
+    press(app, "2e\x15STEM\r", "could then alter it")
+    press(app, "\x1b", "Tolerance  ±0.1")
+    expect scenarios.read_file("valve.json") == original
+    press(app, "\ry", "Changed a dimension")
+    saved = sheet_on_disk()
+    expect saved.dimensions[0].part.spelling == "STEM"
+      and not saved.is_bought_in(saved.dimensions[0].part)
   })
 }

@@ -1,7 +1,8 @@
 // A Session runs the view with no terminal.
 import random
 import ./samples {
-  dimension, dimensions, gap, lopsided_stem, named, one_sided_groove, stem_and_cap, steam_valve,
+  dimension, dimensions, gap, lopsided_stem, named, one_sided_groove, stem_and_cap, stem_and_seals,
+  steam_valve,
 }
 import ./units
 
@@ -590,4 +591,53 @@ test "the arrows select a suggestion once a new budget has brought some" {
   var app = App.new(Sheet { ..one_sided_stem("0.02=1 +0.1/0=2 +0.15/0=1"), budget: 0 })
   _ = type_into(edit app, "sm{clear}\r{down}")
   expect app.selected_suggestion == 1
+}
+
+test "moving a bought-in dimension to a made-here part asks first, and Enter doesn't answer" {
+  var app = App.new(stem_and_seals())
+  screen = type_into(edit app, "2e{clear}STEM" + "\r".repeat(each(1, 2, 3)))
+  expect screen.contains("from O-ring, which is bought")
+  expect screen.contains("Suggestions could then alter it.") and app.revision == 0
+}
+
+test "n or Esc goes back to the form as it was typed, and with the cursor where it was" {
+  var app = App.new(stem_and_seals())
+  typed = "2e{clear}STEM\t\t\t.5"
+  screen = type_into(edit app, "{typed}\rxq\t{each("n", escape)}7")
+  expect screen.contains("Part STEM") and screen.contains("Size 2.57") and app.revision == 0
+  expect screen == screen_after(stem_and_seals(), "{typed}7")
+}
+
+test "y saves the moved dimension as made here, as one step for undo" {
+  var app = App.new(stem_and_seals())
+  screen = type_into(edit app, "2e{clear}STEM\r{escape}\t\t\t.5\ry")
+  expect app.sheet().dimensions[0] == dimension("STEM a b 2.5 0.1")
+  expect not app.sheet().is_bought_in(named("stem")) and not screen.contains("Edit dimension")
+  _ = type_into(edit app, "u")
+  expect app.sheet() == stem_and_seals()
+}
+
+test "other edits don't ask" {
+  (keys, index, part, is_bought_in) = each(
+    ("e{clear}gasket", 0, "gasket", true),
+    ("e{clear}seal", 0, "seal", true),
+    ("e\t\t\t5", 0, "O-ring", true),
+    ("{down}{down}e{clear}gasket", 2, "gasket", true),
+    ("{down}{down}e{clear}rod", 2, "rod", false),
+    ("astem\td\te\t1\t0", 3, "stem", false),
+  )
+  var app = App.new(stem_and_seals())
+  expect type_into(edit app, "2{keys}\r").contains("Press u to undo.")
+  expect app.sheet().dimensions[index].part == named(part)
+  expect app.sheet().is_bought_in(named(part)) == is_bought_in
+}
+
+test "a mistake in the form is pointed out before a move is asked about" {
+  screen = screen_after(stem_and_seals(), "2e{clear}stem\t\t\tx\r")
+  expect screen.contains("Type millimeters") and not screen.contains("could then alter")
+}
+
+test "a question can be drawn on a screen of any size" (columns: u8, rows: u8) {
+  (sheet, keys) = each((lopsided_stem(), "s\r"), (stem_and_seals(), "2e{clear}stem\r"))
+  _ = screen_after(sheet, keys, (Int(columns), Int(rows)))
 }

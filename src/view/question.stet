@@ -1,13 +1,26 @@
 // The dialog that asks before a change that could do harm.
 import extra/term_ui as ui
-import ../app { App }
+import ../app { App, Warning }
 import ../harm { Harm }
 import ./look
 
+table title(warning: Warning) -> Str {
+  :harms(_)        => "Accept a harmful suggestion?"
+  :made_here(_, _) => "Move a bought-in dimension?"
+}
+
 pub fn show(edit app: App) {
   question = app.question else return
-  ui.dialog("question", "Accept a harmful suggestion?", width: :fixed(60), () => {
-    harm_counts(question.harms)
+  ui.dialog("question", title(question.warning), width: :fixed(60), () => {
+    match question.warning {
+      :harms(harms) => harm_counts(harms)
+      :made_here(from, to) => {
+        ui.text(
+          "This dimension would move from {from}, which is bought in, to {to}, which is made here."
+        )
+        ui.text("Suggestions could then alter it.", style: look.flagged)
+      }
+    }
 
     // Enter isn't a key here, so that a double press can't say yes.
     ui.separator()
