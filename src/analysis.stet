@@ -83,9 +83,9 @@ spec fn shares_a_part(sheet: Sheet, finding: Finding, changes: [Change]) -> Bool
   }
 }
 
-spec fn is_accurate(effect: Effect, analysis: Analysis, changed: Sheet) -> Bool {
-  analysis.findings.get(effect.gap) is some(:one(links))
-    and worst_case.are_exact(effect.before.limits, analysis.sheet.dimensions, links)
+pub spec fn Analysis.is_accurate(self, effect: Effect, changed: Sheet) -> Bool {
+  @findings.get(effect.gap) is some(:one(links))
+    and worst_case.are_exact(effect.before.limits, @sheet.dimensions, links)
     and worst_case.are_exact(effect.after.limits, changed.dimensions, links)
 }
 
@@ -101,7 +101,7 @@ pub fn Analysis.effects(self, changes: [Change]) -> List<Effect> {
   }
 
   claim if succeeds and tighten.apply(@sheet, changes) returns changed {
-    every effect in result { is_accurate(effect, self, changed) }
+    every effect in result { @is_accurate(effect, changed) }
   }
 
   changed = tighten.apply(@sheet, changes)

@@ -60,6 +60,9 @@ pub type App {
       or (@revision == old @revision and @analysis.sheet == old @analysis.sheet)
   }
 
+  // A question is never left over from another sheet.
+  claim every method { @analysis.sheet == old @analysis.sheet or @question is none }
+
 pub fn App.new(take sheet: Sheet) -> App { App { analysis: Frozen.of(Analysis.new(sheet)) } }
 
 pub fn App.sheet(self) -> read Sheet { @analysis.sheet }
@@ -135,6 +138,25 @@ pub fn App.open_form(edit self, subject: Subject) { @form = Form.new(@sheet(), s
 
 // The form stays open if something in it is wrong, or while there's a question about it.
 pub fn App.submit_form(edit self) {
+  require @question is none
+
+  // Entering a form never takes a dimension from bought in to made here.
+  claim every at, dimension in (old @sheet()).dimensions {
+    if (old @sheet()).is_bought_in(dimension.part) {
+      @sheet().is_bought_in(@sheet().dimensions[at].part)
+    }
+  }
+
+  // It asks only about a move to an existing part that's made here, and then keeps all as it was.
+  claim if @question is some(question) {
+    @sheet() == old @sheet()
+      and @form == old @form
+      and @form?.subject is some(:dimension(some(at)))
+      and @sheet().is_bought_in(@sheet().dimensions[at].part)
+      and @sheet().has_part(question.sheet.dimensions[at].part)
+      and not @sheet().is_bought_in(question.sheet.dimensions[at].part)
+  }
+
   edit open = @form else return
   sheet = open.applied_to(@analysis.sheet) catch problem {
     open.problem = problem
@@ -200,6 +222,21 @@ pub fn App.close_suggestions(edit self) { @advising = none }
 
 // A suggestion that harms a gap is only asked about.
 pub fn App.accept_suggestion(edit self) {
+  require @question is none
+
+  // The sheet changes at once just when no gap is harmed. Otherwise the question has every harm.
+  claim if old @advising is not none {
+    harms = harm.between((old @analysis).value, @question?.sheet else @sheet())
+    if @question is some(question) {
+      @sheet() == old @sheet()
+        and not harms.is_empty()
+        and question.warning is :harms(listed)
+        and identical(listed, harms)
+    } else {
+      harms.is_empty()
+    }
+  }
+
   // The sheet gets the selected changes and no others, for the cost and with the result shown. If
   // there's a question, that's the sheet that a yes gives.
   claim if old @advising is some(open) {
@@ -235,9 +272,17 @@ pub fn App.accept_suggestion(edit self) {
 }
 
 pub fn App.say_yes(edit self) {
+  // It makes just the change that was asked about, as one step for undo.
+  claim @sheet() == ((old @question)?.sheet else old @sheet()) and @question is none
+  claim if @sheet() != old @sheet() { @undo_list() == old @undo_list() + [old @sheet()] }
+
   question = @question.take() else return
   @form = none
   @change_to(question.sheet, question.description)
 }
 
-pub fn App.say_no(edit self) { @question = none }
+pub fn App.say_no(edit self) {
+  claim @sheet() == old @sheet() and @form == old @form and @question is none
+
+  @question = none
+}

@@ -1,8 +1,10 @@
 // Says which gaps a suggestion would leave worse off, though it only ever narrows their worst
 // cases. Narrowing a one-sided tolerance moves its middle.
 import ./analysis { Analysis, Effect, Figures }
+import ./chain { Link }
 import ./estimate
 import ./sheet { Need, Sheet }
+import ./worst_case { highest, is_too_large, is_too_small, lowest, works }
 
 // What a warning rests on.
 pub type Basis =
@@ -25,10 +27,61 @@ fn basis_of(before: Figures, after: Figures, need: Need) -> Basis? {
   if shown_misses(after, need) > shown_misses(before, need) { :estimate } else { none }
 }
 
+spec fn always_fits(sheet: Sheet, links: [Link], need: Need) -> Bool {
+  works(lowest(sheet.dimensions, links), need) and works(highest(sheet.dimensions, links), need)
+}
+
+spec fn never_fits(sheet: Sheet, links: [Link], need: Need) -> Bool {
+  is_too_small(highest(sheet.dimensions, links), need)
+    or is_too_large(lowest(sheet.dimensions, links), need)
+}
+
+// This goes by the exact worst case alone.
+spec fn is_ruined(analysis: Analysis, changed: Sheet, gap: Int) -> Bool {
+  analysis.findings.get(gap) is some(:one(links))
+    and analysis.sheet.gaps.get(gap)?.need is some(need)
+    and never_fits(changed, links, need)
+    and not never_fits(analysis.sheet, links, need)
+}
+
+spec fn is_harmed(analysis: Analysis, changed: Sheet, gap: Int) -> Bool {
+  some(:one(links)) = analysis.findings.get(gap) else return false
+  need = analysis.sheet.gaps.get(gap)?.need else return false
+  misses_rise = shown_misses(Figures.of(changed, links), need)
+    > shown_misses(Figures.of(analysis.sheet, links), need)
+  not always_fits(changed, links, need) and (is_ruined(analysis, changed, gap) or misses_rise)
+}
+
 // The gaps that are harmed, in the sheet's order. `changed` differs only in its tolerances.
 pub fn between(analysis: Analysis, changed: Sheet) -> List<Harm> {
+  // Each gap is listed just when the rule says that it's harmed.
+  claim every gap in 0..analysis.findings.size {
+    (any harm in result { harm.effect.gap == gap }) == is_harmed(analysis, changed, gap)
+  }
+
+  // No gap goes from being able to work to never working without a warning, whatever is estimated.
+  claim every gap in 0..analysis.findings.size {
+    if is_ruined(analysis, changed, gap) {
+      any harm in result { harm.effect.gap == gap }
+    }
+  }
+
+  // An estimate is never passed off as a verdict, and the limits that are reported are exact.
+  claim every harm in result {
+    (harm.basis is :verdict) == is_ruined(analysis, changed, harm.effect.gap)
+      and analysis.is_accurate(harm.effect, changed)
+  }
+
+  // No gap is counted twice.
+  claim every k in 1..result.size { result[k - 1].effect.gap < result[k].effect.gap }
+
   var harms = List<Harm>()
   for gap, finding in analysis.findings {
+    invariant every harm in harms { harm.effect.gap < gap }
+    invariant every done in 0..gap {
+      (any harm in harms { harm.effect.gap == done }) == is_harmed(analysis, changed, done)
+    }
+
     :one(links) = finding else continue
     (before, after) = (Figures.of(analysis.sheet, links), Figures.of(changed, links))
     if basis_of(before, after, analysis.sheet.gaps[gap].need) is some(basis) {

@@ -12,6 +12,9 @@ import ./view/suggestions
 
 // This runs again after every key, so the state may only change inside a handler.
 pub fn show(edit app: App) {
+  // Only y answers a question with a yes.
+  claim before App.say_yes(_) { last ui.is_pressed(:char('y'), _, _) returned true }
+
   ui.intercept_keys(_ => {
     app.notice.clear()
     false
