@@ -1,20 +1,26 @@
 # Notes
 
 ## Open questions
-None.
+- A plan's tolerances follow "the same rules as a suggestion". That's taken to mean which prices may
+  be used, and what they cost. It isn't taken to include leaving a gap's middle within its need, since
+  the ticket lists what a plan must keep to. So a plan may move the middle of a gap that it doesn't
+  cure out of its need, and is then marked as harmful if the misses rise. Should that be ruled out?
 
 ## Rules that must always hold
 1. If every part is within its tolerances, the gap is within the worst case that I was shown. Those
    limits are exact, and never rounded.
 2. An estimate never changes a worst-case limit or a verdict, and is never shown as one.
 3. A gap with no chain, or with competing chains, is flagged and gets no numbers.
-4. A suggestion never alters a bought-in part.
-5. A suggestion never takes me over my budget, or further over it.
+4. A suggestion or a plan never alters a bought-in part, whatever leeway or prices it has.
+5. A suggestion or a plan never takes me over my budget, or further over it.
 6. Before I accept a suggestion, I can see what it does to every gap that shares its parts.
 7. What I've entered is never lost or overwritten without my being told.
-8. No suggestion that harms a gap is accepted until I've been warned and have pressed `y`.
+8. No suggestion or plan that harms a gap is accepted until I've been warned and have pressed `y`.
 9. A warning that rests on an estimate is shown as an estimate, and changes no limit or verdict.
 10. Editing a dimension never takes it from bought in to made here without my being asked.
+11. A size is never outside its leeway, and a plan never changes a size that has none.
+12. After a plan, no unflagged gap's worst case is further outside its need at either end, and each
+    is exactly what I was shown.
 
 ## Other rules
 - Lengths have up to 6 decimals and are at most 1,000,000 mm either way. Prices have up to 2 decimals
@@ -66,6 +72,24 @@ None.
 - If a chain has too many combinations of prices to try, the suggestions say that a better one may
   exist. On a chain of thousands of priced dimensions, it can be much better, and that's accepted.
 - A suggestion lists every flagged gap as one on which its effect is unknown.
+- A leeway is two lengths with the word `to` between them, the smaller first. The size lies between
+  them or at one. Anything else is refused, in the form or in a file.
+- A plan changes only made-here dimensions in unflagged gaps' chains. Each may get a priced tolerance
+  that's inside its present one, a size within its leeway, or both. Moving a size costs nothing.
+- A new size has no more decimals than the finest length on the sheet, counting prices' tolerances
+  and leeways.
+- The plan has the most gaps that fit in the worst case, then costs least, then moves sizes least in
+  all, then changes the fewest tolerances. The same sheet always gets the same plan. Harm doesn't
+  change which it is.
+- So a plan also takes any finer tolerance in those chains that's quoted for less than the present
+  one, and may spend what that saves. But there's no plan unless more gaps would fit than now.
+- If more gaps would fit with no budget, the plan's page says how many and for what cost. It names
+  flagged gaps, and the passed-over prices in all unflagged chains. Both hold with nothing to offer.
+- A plan is marked, explained and asked about for harm by the same rules as a suggestion. It's
+  accepted whole, as one step for undo.
+- The search for a plan is never cut short with up to six gaps and ten made-here dimensions in their
+  chains, each with a leeway and two prices. Beyond that it may be, and then says that a better plan
+  may exist. The page opens within five seconds.
 - Undo goes back to the start of the session. Deleting doesn't ask first.
 - A file that isn't a valid sheet is refused and left alone. A new one is created at the first change.
 - A save that fails is shown, and tried again every 5 seconds. A file that something else has changed
