@@ -14,6 +14,7 @@ pub table Field | label: Str  | hint: Str {
   size          | "Size"      | "The nominal distance in mm, as in 12.5."
   tolerance     | "Tolerance" | "As in 0.05 for ±0.05, or +0.05/-0.02."
   prices        | "Prices"    | "Optional. Finer tolerances and their extra cost: 0.05=1.20, 0.02=3"
+  leeway        | "Leeway"    | "Optional. The nominal sizes that a plan may choose, as in 18.2 to 18.5."
   at_least      | "At least"  | "The smallest gap that works, in mm. Blank for no limit."
   at_most       | "At most"   | "The largest gap that works, in mm. Blank for no limit."
   budget        | "Budget"    | "The most for finer machining in one assembly. Blank for no limit."
@@ -42,6 +43,7 @@ fn dimension_entries(dimension: Dimension?) -> List<(Field, Text)> {
     (:size, optional_length_text(dimension?.nominal)),
     (:tolerance, dimension?.tolerance.text() else ""),
     (:prices, dimension.map(each => offers_text(each.offers)) else ""),
+    (:leeway, dimension?.leeway?.text() else ""),
   ]
 }
 
@@ -84,7 +86,13 @@ fn Form.read_dimension(self) -> Dimension {
   (from, to) = @read_surfaces()
   nominal = @read(:size, typed => units.read_length(typed))
   tolerance = @read(:tolerance, typed => units.read_tolerance(typed))
-  Dimension { part, from, to, nominal, tolerance, offers: @read_offers() }
+  offers = @read_offers()
+  leeway = @read_optional(:leeway, typed => units.read_leeway(typed))
+  if not sheet.is_within(nominal, leeway) {
+    fail Problem { field: :leeway, message: "The size must lie within its leeway." }
+  }
+
+  Dimension { part, from, to, nominal, tolerance, offers, leeway }
 }
 
 fn Form.read_offers(self) -> List<Offer> {

@@ -1,4 +1,4 @@
-import ./samples { dimension, gap, steam_valve }
+import ./samples { dimension, gap, steam_valve, valve_with_leeway }
 
 // Fills in a blank form from texts with a | between them.
 fn entered(subject: Subject, texts: Str) -> Sheet {
@@ -20,21 +20,27 @@ fn wrong_field(subject: Subject, texts: Str) -> Field? {
 }
 
 test wrong_field {
-  :dimension(none), ""                      => :part
-  :dimension(none), "body|a|A|1|0"          => :to
-  :dimension(none), "body|a|b|1,5|0"        => :size
-  :dimension(none), "body|a|b|1"            => :tolerance
-  :dimension(none), "body|a|b|1|1|0.5=1,50" => :prices
-  :dimension(none), "body|a|b|1|1|0.5=-1"   => :prices
-  :gap(none), "play|a|b"                    => :at_least
-  :gap(none), "play|a|b|2|1"                => :at_least
-  :gap(none), "play|a|b|1|x"                => :at_most
-  :gap(none), "play|a|b|1|1"                => none
-  :budget, "-1"                             => :budget
+  :dimension(none), ""                           => :part
+  :dimension(none), "body|a|A|1|0"               => :to
+  :dimension(none), "body|a|b|1,5|0"             => :size
+  :dimension(none), "body|a|b|1"                 => :tolerance
+  :dimension(none), "body|a|b|1|1|0.5=1,50"      => :prices
+  :dimension(none), "body|a|b|1|1|0.5=-1"        => :prices
+  :dimension(none), "body|a|b|1|1||1 to 1"       => none
+  :dimension(none), "body|a|b|-1|1|| -2  to -1 " => none
+  :dimension(none), "body|a|b|1|1||0 - 2"        => :leeway
+  :dimension(none), "body|a|b|1|1||0 to"         => :leeway
+  :dimension(none), "body|a|b|1|1||0 to 2 to 3"  => :leeway
+  :dimension(none), "body|a|b|1|1||0 to 1000001" => :leeway
+  :gap(none), "play|a|b"                         => :at_least
+  :gap(none), "play|a|b|2|1"                     => :at_least
+  :gap(none), "play|a|b|1|x"                     => :at_most
+  :gap(none), "play|a|b|1|1"                     => none
+  :budget, "-1"                                  => :budget
 }
 
 test "a form that's opened and entered changes nothing" {
-  valve = steam_valve()
+  valve = each(steam_valve(), valve_with_leeway())
   subjects = List.filled_by(valve.dimensions.size, index => Subject.dimension(index))
     + List.filled_by(valve.gaps.size, index => Subject.gap(index))
     + [:budget]

@@ -46,6 +46,21 @@ test "a file that isn't a sheet is left alone" {
   expect Log.lines.any(line => line.contains("can't read the sheet"))
 }
 
+test "a file with a wrong leeway is refused with the reason, and left alone" {
+  run_as_written()
+  (leeway, reason) = each(
+    (`"smallest": 18.4, "largest": 18.5`, "a size must lie within its leeway"),
+    (`"smallest": 18.1, "largest": 18.2`, "a size must lie within its leeway"),
+    (`"smallest": 18.5, "largest": 18.2`, "smallest size is above its largest"),
+    (`"smallest": 18.2, "largest": 18.5000001`, "leeway.largest"),
+    (`"smallest": 18.2`, "largest"),
+  )
+  contents = steam_valve_json.replace("18.3,", `18.3, "leeway": {` + leeway + "},")
+  Fs.files["valve.json"] = copy contents
+  expect main() == 1 and Fs.files["valve.json"] == contents
+  expect Log.lines.any(line => line.contains(reason))
+}
+
 fn saved_gap_count() -> Size { sheet_file.open("valve.json").1.gaps.size }
 
 test "a change that's typed just before quitting is saved" {

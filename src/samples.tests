@@ -2,7 +2,7 @@
 import json
 import ./name { Name }
 import ./sheet { Dimension, Gap, Need, Offer, Sheet }
-import ./units { Length, Tolerance }
+import ./units { Leeway, Length, Tolerance }
 
 pub fn named(text: Str) -> Name { Name.of(text) else panic("a test's name is blank") }
 
@@ -18,10 +18,15 @@ fn offer(text: Str) -> Offer {
   }
 }
 
-// Reads a part, two surfaces, a nominal size, a tolerance and any offers, as in
-// "body a b 10 0.1 0.05=1.50".
+pub fn leeway(text: Str) -> Leeway {
+  units.read_leeway(text) catch _ { panic("that's no leeway") }
+}
+
+// Reads a part, two surfaces, a nominal size, a tolerance, any offers and any leeway, as in
+// "body a b 10 0.1 0.05=1.50, 9.5 to 10.5".
 pub fn dimension(line: Str) -> Dimension {
-  words = line.words().list()
+  (drawn, sizes) = line.cut(',')
+  words = drawn.words().list()
   Dimension {
     part: named(words[0]),
     from: named(words[1]),
@@ -29,6 +34,7 @@ pub fn dimension(line: Str) -> Dimension {
     nominal: units.read_length(words[3]) catch _ { panic("that's no length") },
     tolerance: tolerance(words[4]),
     offers: words[5..].map(word => offer(word)),
+    leeway: sizes.map(text => leeway(text)),
   }
 }
 
@@ -47,6 +53,13 @@ pub const steam_valve_json: [u8] = embed "../examples/steam-valve.json"
 
 pub fn steam_valve() -> Sheet {
   json.decode_saved<Sheet>(steam_valve_json) catch _ { panic("the example doesn't load") }
+}
+
+// The stem's stop → knob seat, which is 18.3, may be redrawn.
+pub fn valve_with_leeway() -> Sheet {
+  var valve = steam_valve()
+  valve.dimensions[5].leeway = leeway("18.2 to 18.5")
+  valve
 }
 
 // A gap from a to b.

@@ -2,7 +2,7 @@
 // touch where their dimensions name the same surface.
 import json { Json }
 import ./name { Name }
-import ./units { Length, Mm, Money, Price, Tolerance }
+import ./units { Leeway, Length, Mm, Money, Price, Tolerance }
 
 // What it adds to the cost of one assembly to machine a dimension to this tolerance.
 pub data Offer { tolerance: Tolerance, price: Price }
@@ -15,7 +15,15 @@ pub data Dimension {
   nominal: Length,
   tolerance: Tolerance,
   offers: List<Offer> = [],
-} where from.key != to.key, "a dimension needs two different surfaces"
+  // Without one, the nominal size is fixed.
+  leeway: Leeway? = none,
+}
+  where from.key != to.key, "a dimension needs two different surfaces",
+    is_within(nominal, leeway), "a size must lie within its leeway"
+
+pub fn is_within(nominal: Length, leeway: Leeway?) -> Bool {
+  (leeway?.smallest else nominal) <= nominal <= (leeway?.largest else nominal)
+}
 
 pub fn Dimension.smallest(self) -> Mm { @nominal + @tolerance.lower }
 pub fn Dimension.largest(self) -> Mm { @nominal + @tolerance.upper }

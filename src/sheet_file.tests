@@ -2,7 +2,7 @@ import sim
 import system { FakeDisk }
 import tasks
 import ./name { Name }
-import ./samples { named, steam_valve, steam_valve_json }
+import ./samples { named, steam_valve, steam_valve_json, valve_with_leeway }
 import ./sheet { Dimension, Gap, Need, Offer }
 import ./units { Length, Price, Tolerance }
 
@@ -28,6 +28,14 @@ test "a file that breaks a rule is refused" {
   )
   Fs.files["valve.json"] = steam_valve_json.replace(right, wrong)
   expect open("valve.json") fails json.Error { .. }
+}
+
+test "a leeway is saved, and a sheet from before there were any has none" {
+  Fs.files["valve.json"] = copy steam_valve_json
+  var (file, older) = open("valve.json")
+  expect older.dimensions.all(dimension => dimension.leeway is none)
+  file.save(valve_with_leeway())
+  expect open("valve.json").1 == valve_with_leeway()
 }
 
 test "someone else's change isn't overwritten" {

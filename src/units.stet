@@ -12,10 +12,15 @@ pub type Price = Money where 0 <= it <= 1_000_000_000
 pub data Tolerance { lower: Length, upper: Length }
   where lower <= upper, "the lower deviation is above the upper one"
 
+// The nominal sizes that the designer would accept, including both ends.
+pub data Leeway { smallest: Length, largest: Length }
+  where smallest <= largest, "a leeway's smallest size is above its largest"
+
 pub table Misread | message: Str {
   length          | "Type millimeters, as in 12.5, with up to 6 decimals and up to 1000000."
   tolerance       | "Type 0.05 for ±0.05, or both deviations with signs, as in +0.05/-0.02."
   price           | "Type an amount, as in 1.50, with up to 2 decimals and up to 1000000000."
+  leeway          | "Type the smallest size and then the largest, as in 18.2 to 18.5."
 }
 
 // A number with too many decimals is refused, and never rounded.
@@ -27,6 +32,13 @@ pub fn read_length(typed: Str) -> Length {
 pub fn read_price(typed: Str) -> Price {
   number = Money.read(typed.trim()) else fail Misread.price
   Price.of(number) else fail Misread.price
+}
+
+pub fn read_leeway(typed: Str) -> Leeway {
+  [first, "to", second] = typed.words().list() else fail Misread.leeway
+  (smallest, largest) = (read_length(first), read_length(second))
+  if smallest > largest { fail Misread.leeway }
+  Leeway { smallest, largest }
 }
 
 fn has_sign(text: Str) -> Bool { text.starts_with("+") or text.starts_with("-") }
@@ -89,4 +101,8 @@ fn deviation_text(deviation: Mm, places: Size) -> Text {
 pub fn Tolerance.text(self, places: Size = 0) -> Text {
   if @lower == -@upper { return "±{length_text(@upper, places)}" }
   "{deviation_text(@upper, places)}/{deviation_text(@lower, places)}"
+}
+
+pub fn Leeway.text(self, places: Size = 0) -> Text {
+  "{length_text(@smallest, places)} to {length_text(@largest, places)}"
 }

@@ -2,7 +2,7 @@
 import random
 import ./samples {
   dimension, dimensions, gap, lopsided_stem, named, one_sided_groove, stem_and_cap, stem_and_seals,
-  steam_valve,
+  steam_valve, valve_with_leeway,
 }
 import ./units
 
@@ -640,4 +640,34 @@ test "a mistake in the form is pointed out before a move is asked about" {
 test "a question can be drawn on a screen of any size" (columns: u8, rows: u8) {
   (sheet, keys) = each((lopsided_stem(), "s\r"), (stem_and_seals(), "2e{clear}stem\r"))
   _ = screen_after(sheet, keys, (Int(columns), Int(rows)))
+}
+
+// Opens the form for the valve's size of 18.3, and goes down this many fields.
+fn edit_knob_seat(fields: Size) -> Text { "2{down.repeat(5)}e{down.repeat(fields)}{clear}" }
+
+test "a leeway is entered, shown in the details, and taken away again" {
+  var app = App.new(steam_valve())
+  expect type_into(edit app, "{edit_knob_seat(6)}18.3 to 18.3\r")
+    .contains("Limits 18.20 to 18.40 Leeway 18.30 to 18.30")
+  expect not type_into(edit app, "e{down.repeat(6)}{clear}\r").contains("Leeway")
+  expect app.sheet() == steam_valve()
+}
+
+test "a wrong leeway is refused with the reason, and stays as it was typed" {
+  (typed, reason) = each(
+    ("18.5 to 18.2", "Type the smallest size and then the largest"),
+    ("18.4 to 18.5", "The size must lie within its leeway."),
+    ("18.5", "Type the smallest size and then the largest"),
+    ("18.2 to 18.5000001", "with up to 6 decimals"),
+  )
+  var app = App.new(steam_valve())
+  screen = type_into(edit app, "{edit_knob_seat(6)}{typed}\r")
+  expect screen.contains("Leeway {typed} ") and screen.contains(reason) and app.revision == 0
+}
+
+test "a size can't be edited out of its leeway" {
+  var app = App.new(valve_with_leeway())
+  screen = type_into(edit app, "{edit_knob_seat(3)}18.6\r")
+  expect screen.contains("Size 18.6") and screen.contains("The size must lie within its leeway.")
+  expect app.revision == 0
 }

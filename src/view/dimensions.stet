@@ -77,8 +77,9 @@ fn detail_lines(analysis: Analysis, index: Size) -> List<Line> {
     listed(dimension.offers.map(offer => offer_text(dimension, offer, analysis.places)))
   }
 
+  leeway = dimension.leeway.map(each => "    Leeway  {each.text(analysis.places)}") else ""
   [
-    line("Limits          {look.limits_text(sizes, analysis.places)}"),
+    line("Limits          {look.limits_text(sizes, analysis.places)}{leeway}"),
     line("Prices          {prices}"),
     line("Adds to         {gaps_crossing(analysis, index, adds: true)}"),
     line("Subtracts from  {gaps_crossing(analysis, index, adds: false)}"),
