@@ -194,7 +194,7 @@ fn single_changes(
   })
 }
 
-fn upgrades_of(sheet: Sheet, link: Link) -> List<Upgrade> {
+pub fn upgrades_of(sheet: Sheet, link: Link) -> List<Upgrade> {
   claim every upgrade in result { is_upgrade_of(upgrade, sheet, link) }
   claim has_every_change(result, sheet, link)
 

@@ -1,0 +1,156 @@
+// Splits a sheet into clusters: gaps that share dimensions which a plan may change. One cluster's
+// changes do nothing to another's gaps, so only the budget joins them.
+import graph { UnionFind }
+import ../analysis { Analysis }
+import ../chain { Link }
+import ../sheet { Dimension, Need, Sheet }
+import ../suggest
+import ../tighten { Change }
+import ../units { Length, Mm, Money }
+import ../worst_case { Limits }
+import ./network { Slide, Span }
+
+// A tolerance that a dimension may have, and how much it takes off each end of the present one.
+pub data Choice { change: Change? = none, cost: Money = 0, off_bottom: Mm = 0, off_top: Mm = 0 }
+
+// A dimension that a plan may change.
+pub data Member {
+  index: Size,
+  nominal: Length,
+  // The cheapest is first, and of those that cost nothing, the present tolerance is.
+  choices: List<Choice>,
+  slide: Slide,
+  // The ends that it helps to set when it's at its smallest, and at its largest.
+  bottom_ends: List<Size> = [],
+  top_ends: List<Size> = [],
+}
+
+// One end of a gap's worst case, where the need has a limit. It moves outward as `span` grows.
+// `margin` is how far inside the limit it is now, and is below zero if it's outside.
+pub data End { span: Span, margin: Mm }
+
+pub data Cluster {
+  node_count: Size,
+  members: List<Member>,
+  ends: List<End>,
+  // For each gap that doesn't fit now, its ends that are outside.
+  misfits: List<List<Size>>,
+}
+
+// An unflagged gap, with just the links that a plan may change.
+data Stack { links: List<Link>, limits: Limits, need: Need }
+
+pub fn all_in(analysis: Analysis) -> List<Cluster> {
+  sheet = analysis.sheet
+  can_change = List.filled_by(sheet.dimensions.size, index => is_changeable(sheet, index))
+  var stacks = List<Stack>(), joined = UnionFind.new()
+  for gap, finding in analysis.findings {
+    :one(chain) = finding else continue
+    links = chain.filter(link => can_change[link.index])
+    if links.is_empty() { continue }
+
+    for link in links { _ = joined.union(links[0].index, link.index) }
+    limits = worst_case.limits(sheet.dimensions, chain)
+    stacks.push(Stack { links, limits, need: sheet.gaps[gap].need })
+  }
+
+  labels = joined.labels(sheet.dimensions.size)
+  stacks.group_by(stack => labels[stack.links[0].index]).map((_, group) => cluster_of(sheet, group))
+}
+
+fn is_changeable(sheet: Sheet, index: Size) -> Bool {
+  dimension = sheet.dimensions[index]
+  (dimension.leeway is not none or choices_for(sheet, index).size > 1)
+    and not sheet.is_bought_in(dimension.part)
+}
+
+fn choices_for(sheet: Sheet, index: Size) -> List<Choice> {
+  finer = suggest.upgrades_of(sheet, Link { index, adds: true }).map(upgrade => Choice {
+    change: upgrade.change,
+    cost: upgrade.cost,
+    off_bottom: upgrade.raises_low,
+    off_top: upgrade.lowers_high,
+  })
+
+  ([Choice {}] + finer).sorted_by(choice => choice.cost)
+}
+
+fn cluster_of(sheet: Sheet, stacks: [Stack]) -> Cluster {
+  // Each dimension's place among the members.
+  var places = Map<Size, Size>()
+  for stack in stacks {
+    for link in stack.links { _ = places.get_or_insert(link.index, places.size) }
+  }
+
+  nodes = nodes_for(sheet, stacks, places)
+  var members = places.map((index, at) => {
+    dimension = sheet.dimensions[index]
+    slide = slide_of(dimension, Span { from: nodes[2 * at], to: nodes[2 * at + 1] })
+    Member { index, nominal: dimension.nominal, choices: choices_for(sheet, index), slide }
+  })
+
+  var ends = List<End>(), misfits = List<List<Size>>()
+  for stack in stacks {
+    from = nodes[start_of(stack.links[0], places)]
+    to = nodes[end_of(stack.links[stack.links.size - 1], places)]
+    var outside = List<Size>()
+    for is_high, margin in margins_of(stack) {
+      for link in stack.links {
+        edit member = members[places[link.index]]
+        edit helped = if link.adds == is_high { member.top_ends } else { member.bottom_ends }
+        helped.push(ends.size)
+      }
+
+      if margin < 0 { outside.push(ends.size) }
+      span = if is_high { Span { from, to } } else { Span { from: to, to: from } }
+      ends.push(End { span, margin })
+    }
+
+    if not outside.is_empty() { misfits.push(outside) }
+  }
+
+  Cluster { node_count: Set.of(nodes).size, members, ends, misfits }
+}
+
+// The margin at each end that has a limit, by whether it's the high end.
+fn margins_of(stack: Stack) -> Map<Bool, Mm> {
+  var margins = Map<Bool, Mm>()
+  if stack.need.at_least is some(least) { margins[false] = stack.limits.low - least }
+  if stack.need.at_most is some(most) { margins[true] = most - stack.limits.high }
+  margins
+}
+
+fn slide_of(dimension: Dimension, span: Span) -> Slide {
+  leeway = dimension.leeway else return Slide { span, shrinks: 0, grows: 0 }
+  Slide {
+    span,
+    shrinks: dimension.nominal - leeway.smallest,
+    grows: leeway.largest - dimension.nominal,
+  }
+}
+
+// The members' faces are numbered in order, with each one's `from` before its `to`.
+fn start_of(link: Link, places: Map<Size, Size>) -> Size {
+  2 * places[link.index] + if link.adds { 0 } else { 1 }
+}
+
+fn end_of(link: Link, places: Map<Size, Size>) -> Size { start_of(link, places) ^ 1 }
+
+// Returns each face's node. Faces share one if only fixed sizes lie between them. No unflagged
+// gap's chain crosses a loop of dimensions, so the members make a tree, and each can move by
+// itself.
+fn nodes_for(sheet: Sheet, stacks: [Stack], places: Map<Size, Size>) -> List<Size> {
+  var faces = UnionFind.new()
+  for index, at in places {
+    if sheet.dimensions[index].leeway is none { _ = faces.union(2 * at, 2 * at + 1) }
+  }
+
+  for stack in stacks {
+    for k in 1..stack.links.size {
+      _ = faces.union(end_of(stack.links[k - 1], places), start_of(stack.links[k], places))
+    }
+  }
+
+  var nodes = Map<Size, Size>()
+  faces.labels(2 * places.size).map(root => nodes.get_or_insert(root, nodes.size))
+}
