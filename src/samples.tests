@@ -98,3 +98,14 @@ pub fn stem_and_cap() -> Sheet {
     gaps: [Gap { ..gap("a", "c", 14.81, none), name: named("Lift") }],
   }
 }
+
+// Lift needs a longer stem, and Length then needs a shorter cap.
+pub fn stem_under_cap(stem_leeway: Str) -> Sheet {
+  Sheet {
+    dimensions: dimensions(["stem a b 10 0.05, {stem_leeway}", "cap b c 5 0.05, 4.5 to 5.5"]),
+    gaps: [
+      gap_named("Lift", 10.15, none),
+      Gap { ..gap("a", "c", 14.90, 15.10), name: named("Length") },
+    ],
+  }
+}

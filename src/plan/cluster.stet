@@ -37,6 +37,9 @@ pub data Cluster {
   misfits: List<List<Size>>,
 }
 
+// What its cheapest tolerances would take off the cost of an assembly.
+pub fn Cluster.most_saved(self) -> Money { -@members.sum(member => member.choices[0].cost) }
+
 // An unflagged gap, with just the links that a plan may change.
 data Stack { links: List<Link>, limits: Limits, need: Need }
 
