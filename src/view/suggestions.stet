@@ -1,14 +1,13 @@
 // The suggestions for one gap, and what the selected one would do to the others.
 import extra/term_ui as ui
-import ../analysis { Analysis, Figures }
+import ../analysis { Analysis }
 import ../app { App }
-import ../estimate
 import ../harm { Harm }
-import ../sheet { Dimension, Gap, Need }
 import ../suggest { Advice, Suggestion }
 import ../tighten { Change }
 import ../units { length_text }
 import ./look { Line, cell, line }
+import ./report { Mark }
 
 const columns = [
   ui.TableColumn { title: "Change" },
@@ -65,7 +64,7 @@ pub fn show(edit app: App, screen_rows: Size) {
   changes = advice.suggestions[app.selected_suggestion].changes
   has_panel = not unused.is_empty() and screen_rows >= min_rows_for_panel
   look.details("What it does", app.selected_suggestion, app.revision, _ => {
-    harm_lines(analysis.value, changes)
+    report.harm_lines(analysis.value, harms_of(analysis.value, changes))
       + change_lines(analysis.value, changes)
       + [line("")]
       + effect_lines(analysis.value, changes)
@@ -84,19 +83,7 @@ fn unused_panel(lines: [Line], height: ui.Length) {
 
 fn unused_lines(analysis: Analysis, gap: Size) -> List<Line> {
   :one(links) = analysis.findings[gap] else panic("a flagged gap has no suggestions")
-  lines = suggest.passed_over(analysis.sheet, links).map(index => {
-    line(unused_text(analysis.sheet.dimensions[index], analysis.places))
-  })
-
-  reason = "Narrower, but not used because they don't lie inside the present tolerance:"
-  if lines.is_empty() { lines } else { [line(reason, look.flagged)] + lines }
-}
-
-fn unused_text(dimension: Dimension, places: Size) -> Text {
-  unused = dimension.offers
-    .filter(offer => offer.tolerance.is_narrower_but_outside(dimension.tolerance))
-    .map(offer => "{offer.tolerance.text(places)} for {offer.price}")
-  "{look.dimension_text(dimension)} is {dimension.tolerance.text(places)}, with {unused.join(", ")}"
+  report.unused_lines(analysis, links)
 }
 
 // Says why there's no cure, if there isn't one.
@@ -142,48 +129,16 @@ fn harms_of(analysis: Analysis, changes: [Change]) -> List<Harm> {
   harm.between(analysis, changed)
 }
 
-// What a row says about harm. It isn't known until the row is first drawn.
-type Mark = unknown | harmless | by_verdict | by_estimate
-
 fn read_mark(bytes: [u8]) -> Mark? { Mark.from_name(try bytes.utf8()) }
 fn write_mark(mark: Mark, edit bytes: List<u8>) { bytes.extend(mark.name) }
-
-fn mark_for(harms: [Harm]) -> Mark {
-  if harms.is_empty() { return :harmless }
-  if harms.any(each => each.basis is :verdict) { :by_verdict } else { :by_estimate }
-}
 
 // A mark takes a look at every gap, which is too slow to repeat for each row at each key on a large
 // sheet. So it's kept for as long as `id` stands for the same changes to the same sheet.
 fn show_mark(id: Str, analysis: Analysis, changes: [Change]) {
   ui.with_state("mark", id, Mark.unknown, read_mark, write_mark, (edit mark) => {
-    if mark is :unknown { mark = mark_for(harms_of(analysis, changes)) }
-    if mark is :by_verdict { ui.label(" HARMFUL", style: look.bad) }
-    if mark is :by_estimate { ui.label(" ~HARMFUL (est.)", style: look.estimated) }
+    if mark is :unknown { mark = report.mark_for(harms_of(analysis, changes)) }
+    if report.mark_cell(mark) is some(shown) { ui.label(shown.text, style: shown.style) }
   })
-}
-
-fn harm_lines(analysis: Analysis, changes: [Change]) -> List<Line> {
-  lines =
-    harms_of(analysis, changes).map(each => harm_line(analysis.sheet.gaps[each.effect.gap], each))
-  if lines.is_empty() { lines } else { lines + [line("")] }
-}
-
-fn harm_line(gap: Gap, harm: Harm) -> Line {
-  (before, after) = (harm.effect.before, harm.effect.after)
-  match harm.basis {
-    :verdict => {
-      (was, turns_to) = (before.limits.verdict(gap.need), after.limits.verdict(gap.need))
-      line(
-        "Harms {gap.name} by the verdict: \"{was.label}\" turns to \"{turns_to.label}\"",
-        look.bad,
-      )
-    }
-    :estimate => {
-      misses = "{misses_text(before, gap.need)} to {misses_text(after, gap.need)}"
-      line("Harms {gap.name} by the estimate: misses rise from {misses}", look.estimated)
-    }
-  }
 }
 
 fn change_lines(analysis: Analysis, changes: [Change]) -> List<Line> {
@@ -203,37 +158,5 @@ fn change_lines(analysis: Analysis, changes: [Change]) -> List<Line> {
 
 fn effect_lines(analysis: Analysis, changes: [Change]) -> List<Line> {
   effects = analysis.effects(changes) catch _ { panic("a suggestion can be applied") }
-  var rows = List<Line>()
-  for effect in effects {
-    gap = analysis.sheet.gaps[effect.gap]
-    before = figure_cells(effect.before, gap.need, analysis.places)
-    if effect.after.limits == effect.before.limits {
-      rows.push([cell(gap.name.spelling), cell("same")] + before)
-    } else {
-      rows.push([cell(gap.name.spelling), cell("now")] + before)
-      rows.push([cell(""), cell("after")] + figure_cells(effect.after, gap.need, analysis.places))
-    }
-  }
-
-  titles = ["Gaps on these parts", "", "Worst case", "Verdict", "Est. misses"]
-  var lines = look.table_lines(titles, rows)
-  flagged = analysis.flagged().map(gap => analysis.sheet.gaps[gap].name.spelling)
-  if not flagged.is_empty() {
-    lines.push(line("Flagged, so the effect is unknown: {flagged.join(", ")}", look.flagged))
-  }
-
-  lines
-}
-
-fn figure_cells(figures: Figures, need: Need, places: Size) -> Line {
-  verdict = figures.limits.verdict(need)
-  [
-    cell(look.limits_text(figures.limits, places)),
-    cell(verdict.label, look.verdict_style(verdict)),
-    cell(misses_text(figures, need), look.estimated),
-  ]
-}
-
-fn misses_text(figures: Figures, need: Need) -> Text {
-  estimate.share_text(figures.estimate.share_missing(need))
+  report.effect_lines(analysis, "Gaps on these parts", effects)
 }
