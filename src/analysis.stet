@@ -1,4 +1,4 @@
-// A sheet together with its gaps' chains, and what a suggestion would do to those gaps.
+// A sheet together with its gaps' chains, and what a suggestion or a plan would do to those gaps.
 import ./chain { Finding, Link }
 import ./estimate { Estimate }
 import ./sheet { Sheet }
@@ -114,6 +114,18 @@ pub fn Analysis.effects(self, changes: [Change]) -> List<Effect> {
       before = Figures.of(@sheet, links)
       effects.push(Effect { gap, before, after: Figures.of(changed, links) })
     }
+  }
+
+  effects
+}
+
+// Reports on every unflagged gap. `changed` differs only in its sizes and tolerances.
+pub fn Analysis.every_effect(self, changed: Sheet) -> List<Effect> {
+  var effects = List<Effect>()
+  for gap, finding in @findings {
+    :one(links) = finding else continue
+    before = Figures.of(@sheet, links)
+    effects.push(Effect { gap, before, after: Figures.of(changed, links) })
   }
 
   effects

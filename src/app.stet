@@ -3,6 +3,7 @@ import ./analysis { Analysis }
 import ./form { Form, Subject }
 import ./harm { Harm }
 import ./name { Name }
+import ./plan { Proposal }
 import ./sheet { Sheet, total_cents }
 import ./suggest { Advice }
 import ./tighten
@@ -22,7 +23,7 @@ spec fn Advising.is_up_to_date(self, analysis: Analysis) -> Bool {
 }
 
 pub type Warning =
-  // A suggestion harms these gaps.
+  // A suggestion or a plan harms these gaps.
   | harms(List<Harm>)
   // A bought-in part's dimension would move to a part that's made here.
   | made_here(from: Name, to: Name)
@@ -38,7 +39,8 @@ pub type App {
   history: Frozen<List<Past>> = Frozen.of(List<Past>()),
   // This is dropped whenever the sheet changes, since it would be out of date.
   pub readonly advising: Advising? = none,
-  // So is this.
+  // So are these.
+  pub readonly proposal: Frozen<Proposal>? = none,
   pub readonly question: Frozen<Question>? = none,
   pub page: Page = :gaps,
   pub selected_gap: Size = 0,
@@ -72,6 +74,7 @@ fn App.show_sheet(edit self, take sheet: Sheet) {
   @selected_dimension = min(@selected_dimension, max(sheet.dimensions.size - 1, 0))
   @analysis = Frozen.of(Analysis.new(sheet))
   @advising = none
+  @proposal = none
   @question = none
   @revision += 1
 }
@@ -185,11 +188,13 @@ pub fn App.submit_form(edit self) {
     }
   }
 
-  // A new budget leaves the suggestions open, to show what it buys.
+  // A new budget leaves the suggestions or the plan open, to show what it buys.
   keeps_suggestions = open.subject is :budget and @advising is not none
+  keeps_plan = open.subject is :budget and @proposal is not none
   @form = none
   @change_to(sheet, description)
   if keeps_suggestions { @open_suggestions() }
+  if keeps_plan { @open_plan() }
 }
 
 pub fn App.open_suggestions(edit self) {
@@ -262,7 +267,22 @@ pub fn App.accept_suggestion(edit self) {
   }
 
   count = suggestion.changes.size.with_noun("tolerance", "tolerances")
-  description = "Tightened {count} for {suggestion.cost}"
+  @change_or_ask(sheet, "Tightened {count} for {suggestion.cost}")
+}
+
+pub fn App.open_plan(edit self) { @proposal = Frozen.of(plan.propose(@analysis.value)) }
+
+pub fn App.close_plan(edit self) { @proposal = none }
+
+// A plan that harms a gap is only asked about.
+pub fn App.accept_plan(edit self) {
+  require @question is none
+
+  offered = @proposal?.plan else return
+  @change_or_ask(offered.sheet, "Accepted the plan for {offered.gain.cost}")
+}
+
+fn App.change_or_ask(edit self, take sheet: Sheet, description: Str) {
   harms = harm.between(@analysis.value, sheet)
   if harms.is_empty() {
     @change_to(sheet, description)

@@ -1,5 +1,5 @@
-// Says which gaps a suggestion would leave worse off, though it only ever narrows their worst
-// cases. Narrowing a one-sided tolerance moves its middle.
+// Says which gaps a suggestion or a plan would leave worse off, though neither takes a worst case
+// further outside its need. Narrowing a one-sided tolerance moves its middle.
 import ./analysis { Analysis, Effect, Figures }
 import ./chain { Link }
 import ./estimate
@@ -52,7 +52,8 @@ spec fn is_harmed(analysis: Analysis, changed: Sheet, gap: Int) -> Bool {
   not always_fits(changed, links, need) and (is_ruined(analysis, changed, gap) or misses_rise)
 }
 
-// The gaps that are harmed, in the sheet's order. `changed` differs only in its tolerances.
+// The gaps that are harmed, in the sheet's order. `changed` differs only in its sizes and
+// tolerances.
 pub fn between(analysis: Analysis, changed: Sheet) -> List<Harm> {
   // Each gap is listed just when the rule says that it's harmed.
   claim every gap in 0..analysis.findings.size {

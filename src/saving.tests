@@ -3,7 +3,7 @@ import json
 import extra/tui
 import server/scenarios { HostProcess, becomes_true, start_command, wait }
 import ./main as program
-import ./samples { lopsided_stem, steam_valve_json, stem_and_seals }
+import ./samples { lopsided_stem, steam_valve_json, stem_and_seals, valve_with_leeway }
 import ./sheet { Sheet }
 import ./sheet_file
 
@@ -140,5 +140,33 @@ test "a bought-in dimension is made here in the file only after y" with scenario
     saved = sheet_on_disk()
     expect saved.dimensions[0].part.spelling == "STEM"
       and not saved.is_bought_in(saved.dimensions[0].part)
+  })
+}
+
+test "a planned size and its leeway are there when the sheet is opened again" with scenarios {
+  scenarios.run(program.main, autostart: false, () => {
+    scenarios.write_file("valve.json", sheet_file.to_json(valve_with_leeway()))
+    app = start_on_valve()
+    press(app, "pm\x150\r", "2 afterwards, for 0.00")
+    app.type_text("\rq")
+    expect app.wait_for_exit(1s) == 0
+
+    again = start_on_valve()
+    press(again, "2" + "\x1b[B".repeat(5), "18.28 to 18.48    Leeway  18.20 to 18.50")
+    expect sheet_on_disk().dimensions[5].nominal == 18.38
+  })
+}
+
+test "a harmful plan reaches the file only after y" with scenarios {
+  scenarios.run(program.main, autostart: false, () => {
+    original = sheet_file.to_json(samples.one_sided_groove(["Room"]))
+    scenarios.write_file("valve.json", original)
+    app = start_command("valve.json", has_terminal: true)
+    press(app, "", "Play")
+    press(app, "p\r\r", "1 gap is harmed")
+    press(app, "n", "enter accept")
+    expect scenarios.read_file("valve.json") == original
+    press(app, "\ry", "Accepted the plan for 0.50")
+    expect sheet_on_disk().spent() == 0.50
   })
 }

@@ -7,6 +7,7 @@ import ./view/editor
 import ./view/gaps
 import ./view/help
 import ./view/look
+import ./view/plan
 import ./view/question
 import ./view/suggestions
 
@@ -22,6 +23,7 @@ pub fn show(edit app: App) {
 
   header(edit app)
   ui.component(app.page.name, () => match app.page {
+    :gaps if app.proposal is not none => plan.show(edit app)
     :gaps if app.advising is not none => ui.with_size((_, rows) => suggestions.show(edit app, rows))
     :gaps => ui.with_size((columns, rows) => gaps.show(edit app, columns, rows))
     :dimensions => dimensions.show(edit app)

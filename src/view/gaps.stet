@@ -30,9 +30,16 @@ const welcome = """
 
 pub fn show(edit app: App, screen_columns: Size, screen_rows: Size) {
   if ui.is_pressed(:char('a'), help: "add") { app.open_form(:gap(none)) }
-  count = app.sheet().gaps.size
-  if count == 0 { return look.empty_page("Gaps", welcome) }
+  if app.sheet().gaps.is_empty() {
+    look.empty_page("Gaps", welcome)
+  } else {
+    show_gaps(edit app, screen_columns, screen_rows)
+  }
 
+  if ui.is_pressed(:char('p'), help: "plan") { app.open_plan() }
+}
+
+fn show_gaps(edit app: App, screen_columns: Size, screen_rows: Size) {
   ui.panel("Gaps, in mm", height: look.list_height(screen_rows), () => {
     app.selected_gap = gap_table(app.analysis.value, app.selected_gap, screen_columns - 2)
   })

@@ -6,7 +6,8 @@ const help = """
   1 2 ← →   the pages of gaps and dimensions    ↑ ↓   select a row
   a e d     add, edit or delete a row           tab   scroll the details
   s         suggest changes for this gap        m     set the budget
-  b         mark a part as bought in, or not    u     undo
+  p         plan for the whole assembly         u     undo
+  b         mark a part as bought in, or not
 
   Surfaces lie along one axis, and each dimension or gap goes from left to
   right. Where two parts touch, give both surfaces the same name.
@@ -19,6 +20,8 @@ const help = """
 
   In a chain, Share is a dimension's part of the worst-case spread, and
   Est. is its part of the estimated variance.
+
+  A plan makes the most gaps fit, and may move sizes within their leeway.
 
   Each change is saved at once.
   """

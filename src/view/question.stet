@@ -4,14 +4,16 @@ import ../app { App, Warning }
 import ../harm { Harm }
 import ./look
 
-table title(warning: Warning) -> Str {
-  :harms(_)        => "Accept a harmful suggestion?"
-  :made_here(_, _) => "Move a bought-in dimension?"
+table title(warning: Warning, shows_plan: Bool) -> Str {
+  :harms(_)        | false => "Accept a harmful suggestion?"
+  :harms(_)        | true  => "Accept a harmful plan?"
+  :made_here(_, _) | _     => "Move a bought-in dimension?"
 }
 
 pub fn show(edit app: App) {
   question = app.question else return
-  ui.dialog("question", title(question.warning), width: :fixed(60), () => {
+  shows_plan = app.proposal is not none
+  ui.dialog("question", title(question.warning, shows_plan), width: :fixed(60), () => {
     match question.warning {
       :harms(harms) => harm_counts(harms)
       :made_here(from, to) => {

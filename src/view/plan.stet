@@ -1,0 +1,87 @@
+// The plan for the whole assembly, and what it would do to every gap.
+import extra/term_ui as ui
+import ../analysis { Analysis }
+import ../app { App }
+import ../chain { Link }
+import ../harm
+import ../plan { Proposal }
+import ../sheet { Dimension, Sheet }
+import ../units { length_text }
+import ./look { Line, cell, line }
+import ./report { Mark }
+
+pub fn show(edit app: App) {
+  proposal = app.proposal else return
+  if ui.is_pressed(:escape, help: "back") { return app.close_plan() }
+
+  look.details("Plan for the whole assembly", 0, app.revision, _ => {
+    lines(app.analysis.value, proposal.value)
+  })
+
+  if proposal.plan is not none and ui.is_pressed(:enter, help: "accept") { app.accept_plan() }
+}
+
+fn lines(analysis: Analysis, proposal: Proposal) -> List<Line> {
+  after = proposal.plan?.sheet else analysis.sheet
+  (effects, harms) = (analysis.every_effect(after), harm.between(analysis, after))
+  unused = report.unused_lines(analysis, every_link(analysis))
+  summary_lines(proposal, effects.size, report.mark_for(harms))
+    + [line("")]
+    + report.harm_lines(analysis, harms)
+    + change_lines(analysis, after)
+    + report.effect_lines(analysis, "Gap", effects)
+    + (if unused.is_empty() { unused } else { [line("")] + unused })
+}
+
+fn summary_lines(proposal: Proposal, unflagged: Size, mark: Mark) -> List<Line> {
+  verb = if proposal.fitting_now == 1 { "fits" } else { "fit" }
+  now = "{proposal.fitting_now} of {unflagged.with_noun("gap", "gaps")} {verb} now"
+  var lines: List<Line> = match proposal.plan {
+    some(plan) => [line("{now}, and {plan.gain.fitting} afterwards, for {plan.gain.cost}.")]
+    none => [line("{now}."), line("There's nothing to offer. {why_none(proposal)}")]
+  }
+
+  if report.mark_cell(mark) is some(shown) { lines[0].push(shown) }
+  if proposal.beyond_budget is some(gain) {
+    lines.push(line("With no budget, {gain.fitting} would fit for {gain.cost}.", look.flagged))
+  }
+
+  lines
+}
+
+fn why_none(proposal: Proposal) -> Text {
+  limit = if proposal.beyond_budget is none { "" } else { " within the budget" }
+  "No plan makes more gaps fit{limit}."
+}
+
+fn change_lines(analysis: Analysis, changed: Sheet) -> List<Line> {
+  var rows = List<Line>()
+  for at, before in analysis.sheet.dimensions {
+    after = changed.dimensions[at]
+    if after == before { continue }
+    rows.push([
+      cell(look.dimension_text(before)),
+      cell(size_text(before, analysis.places)),
+      cell(size_text(after, analysis.places)),
+      cell("{after.price() - before.price()}"),
+    ])
+  }
+
+  if rows.is_empty() { return [] }
+  look.table_lines(["Dimension", "Now", "After", "Cost"], rows, right_aligned: [3]) + [line("")]
+}
+
+fn size_text(dimension: Dimension, places: Size) -> Text {
+  "{length_text(dimension.nominal, places)} {dimension.tolerance.text(places)}"
+}
+
+// One link for each dimension that's in an unflagged gap's chain, in the sheet's order.
+fn every_link(analysis: Analysis) -> List<Link> {
+  var crossed: List<Link?> = List.filled(analysis.sheet.dimensions.size, none)
+  for finding in analysis.findings {
+    :one(links) = finding else continue
+    for link in links { crossed[link.index] = link }
+  }
+
+  crossed.filter_map(link => link)
+}
