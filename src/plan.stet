@@ -3,11 +3,15 @@ import ./analysis { Analysis }
 import ./plan/cluster { Cluster }
 import ./plan/combine
 import ./plan/draft { Frontier, Outcome }
-import ./plan/exhaustive
+import ./plan/effort { Effort }
+import ./plan/exhaustive { Aim }
 import ./redraw
 import ./sheet { Sheet }
 import ./units { Money }
 import ./worst_case
+
+// For each stage of the search. This takes about half a second.
+const default_effort = Effort { steps_left: 200_000_000 }
 
 // How many unflagged gaps fit after a plan, and what it adds to the cost of an assembly.
 pub data Gain { fitting: Size, cost: Money }
@@ -20,36 +24,68 @@ pub data Proposal {
   plan: Plan?,
   // What could be had with no budget, if more gaps would fit then.
   beyond_budget: Gain?,
+  // This is false if the search was cut short, so that a better plan may exist.
+  is_exhaustive: Bool,
 }
 
-pub fn propose(analysis: Analysis) -> Proposal {
-  (affordable, unlimited) = search(cluster.all_in(analysis), analysis.sheet.budget_left())
+// `max_effort` only applies to a sheet that isn't small.
+pub fn propose(analysis: Analysis, max_effort: Effort = default_effort) -> Proposal {
+  clusters = cluster.all_in(analysis).sorted_by(each => each.members.size * each.ends.size)
+  limit = if is_small(clusters) { effort.unlimited } else { max_effort }
+  Found { affordable, unlimited, is_exhaustive } =
+    search(clusters, analysis.sheet.budget_left(), limit)
   fitting_now = count_fitting(analysis, analysis.sheet)
   beyond = Gain { fitting: fitting_now + unlimited.score.cured, cost: unlimited.score.cost }
   Proposal {
     fitting_now,
     plan: if affordable.score.cured > 0 { checked_plan(analysis, affordable) } else { none },
     beyond_budget: if unlimited.score.cured > affordable.score.cured { beyond } else { none },
+    is_exhaustive,
   }
 }
 
-// Returns the best outcome that's affordable, and the best at any cost.
-fn search(clusters: [Cluster], budget_left: Money?) -> (Outcome, Outcome) {
-  var frontiers = clusters.map(_ => Frontier.new())
-  for at, each in clusters { exhaustive.improve(edit frontiers[at], each, :most_cures) }
+// This takes in every sheet of up to six gaps, whose chains have up to ten made-here dimensions
+// with two prices each. The search for those is never cut short.
+fn is_small(clusters: [Cluster]) -> Bool {
+  clusters.sum(each => each.misfits.size) <= 6
+    and clusters.sum(each => each.ends.size) <= 2 * 6
+    and clusters.sum(each => each.members.size) <= 10
+    and clusters.all(each => each.members.all(member => member.choices.size <= 1 + 2))
+}
 
+// The best outcome that's affordable, and the best at any cost.
+data Found { affordable: Outcome, unlimited: Outcome, is_exhaustive: Bool }
+
+fn search(clusters: [Cluster], budget_left: Money?, limit: Effort) -> Found {
+  var frontiers = clusters.map(_ => Frontier.new())
+  has_best = improve(edit frontiers, clusters, clusters.map(_ => Aim.most_cures), limit)
   best = combine.best_at_any_cost(frontiers)
-  max_cost = budget_left else return (best, best)
-  if best.score.cost <= max_cost { return (best, best) }
+  max_cost = budget_left else best.score.cost
+  if best.score.cost <= max_cost {
+    return Found { affordable: best, unlimited: best, is_exhaustive: has_best }
+  }
 
   // A cluster may also spend what the others could save.
   savings = clusters.sum(each => each.most_saved())
-  for at, each in clusters {
-    allowance = max_cost + savings - each.most_saved()
-    exhaustive.improve(edit frontiers[at], each, :each_count(allowance))
+  aims = clusters.map(each => Aim.each_count(max_cost + savings - each.most_saved()))
+  has_rest = improve(edit frontiers, clusters, aims, limit)
+  Found {
+    affordable: combine.best_within(frontiers, max_cost),
+    unlimited: combine.best_at_any_cost(frontiers),
+    is_exhaustive: has_best and has_rest,
   }
+}
 
-  (combine.best_within(frontiers, max_cost), combine.best_at_any_cost(frontiers))
+// Returns whether each cluster's aim was surely met.
+fn improve(
+  edit frontiers: List<Frontier>,
+  clusters: [Cluster],
+  aims: [Aim],
+  limit: Effort,
+) -> Bool {
+  limit.share_out(clusters.size, (at, edit share) => {
+    exhaustive.improve(edit frontiers[at], clusters[at], aims[at], edit share)
+  })
 }
 
 // The figures come from the sheet that the plan gives, and not from the search.

@@ -214,7 +214,7 @@ fn agrees_with_model(sheet: Sheet) -> Proposal {
     else panic("changing nothing adds no cost")
 
   proposal = propose(analysis)
-  expect proposal.fitting_now == -ranks[0].0
+  expect proposal.is_exhaustive and proposal.fitting_now == -ranks[0].0
   expect proposal.beyond_budget.map(gain => (-gain.fitting, gain.cost))
     == if unlimited.0 < best.0 { some((unlimited.0, unlimited.1)) } else { none }
   expect (proposal.plan is not none) == (best.0 < ranks[0].0)
@@ -249,4 +249,64 @@ test "the plan is the best on any small sheet, and the same each time" (seed: u3
   var rng = random.new(seed)
   sheet = random_sheet(edit rng)
   expect agrees_with_model(sheet) == propose(Analysis.new(sheet))
+}
+
+// Dimensions end to end with lopsided prices, and overlapping gaps that are tight, loose or both.
+fn tangle(edit rng: random.Rng, dimension_count: Size, gap_count: Size) -> Sheet {
+  var sheet = Sheet { budget: if rng.below(2) == 0 { none } else { Price(rng.below(20)) } }
+  for at in 0..dimension_count {
+    prices = List.filled_by(2, _ => "+0.0{rng.below(9)}/-0.0{rng.below(9)}={rng.below(6)}")
+    sheet.dimensions.push(dimension("pin {at} {at + 1} 10 0.1 {prices.join(" ")}, 9.97 to 10.03"))
+  }
+
+  for _ in 0..gap_count {
+    first = rng.below(dimension_count)
+    count = 1 + rng.below(dimension_count - first)
+    low = Length(Mm.units(count * (9_890_000 + 10_000 * rng.below(9))))
+    high = Length(Mm.units(count * (10_110_000 - 10_000 * rng.below(9))))
+    sheet.gaps.push(gap("{first}", "{first + count}", low, high))
+  }
+
+  sheet
+}
+
+const no_effort = Effort { steps_left: 0 }
+
+test "six gaps and ten made-here dimensions are never cut short, whatever else there is" {
+  var rng = random.new(each(1, 2, 3))
+  var sheet = tangle(edit rng, 10, 6)
+  for at in 20..40 {
+    sheet.dimensions.push(dimension("spare {at} {at + 1} 1 0.1 0=1, 0 to 2"))
+    sheet.gaps.push(gap("0", "{at}", 0, none))
+  }
+
+  expect propose(Analysis.new(sheet), no_effort).is_exhaustive
+}
+
+test "a search that's cut short says so, and its figures are still true" (seed: u32) {
+  var rng = random.new(seed)
+  sheet = tangle(edit rng, 5, 8)
+  whole = propose(Analysis.new(sheet))
+  partial = propose(Analysis.new(sheet), Effort { steps_left: 100 << rng.below(10) })
+  expect whole.is_exhaustive
+  if partial.is_exhaustive { expect partial.plan?.gain == whole.plan?.gain }
+
+  fitting = partial.plan?.gain.fitting else partial.fitting_now
+  expect fitting <= (whole.plan?.gain.fitting else whole.fitting_now)
+  if partial.plan is some(plan) {
+    expect plan.gain.fitting > partial.fitting_now
+    expect propose(Analysis.new(plan.sheet), no_effort).fitting_now == plan.gain.fitting
+  }
+
+  if partial.beyond_budget is some(gain) {
+    expect gain.fitting > fitting and gain.cost > (sheet.budget_left() else panic("it has one"))
+  }
+}
+
+test "with no effort to spend, a large sheet has no plan and says that one may exist" {
+  var rng = random.new(1)
+  var sheet = tangle(edit rng, 11, 5)
+  sheet.gaps.push(gap("0", "11", 109, none))
+  proposal = propose(Analysis.new(sheet), no_effort)
+  expect proposal.plan is none and not proposal.is_exhaustive
 }

@@ -3,6 +3,7 @@ import ../redraw { Move }
 import ../tighten { Change }
 import ../units { Length, Mm, Money }
 import ./cluster { Choice, Cluster }
+import ./effort { Effort }
 import ./network { Conflict, Network }
 
 // What plans are compared by, in that order. `cured` counts gaps that fit and didn't before.
@@ -46,10 +47,11 @@ pub fn Frontier.offer(edit self, take outcome: Outcome) {
 pub type Draft {
   pub readonly cluster: read Cluster,
   pub readonly choices: List<Choice>,
+  is_demanded: List<Bool>,
   // How far the moves may take each end outward.
   limits: List<Mm>,
   network: Network,
-  // This leaves out the moves.
+  // This leaves out the moves, and any cures that weren't demanded.
   pub readonly score: Score = Score {},
 }
 
@@ -59,6 +61,7 @@ pub fn Draft.new(cluster: Cluster) -> Draft {
   Draft {
     cluster,
     choices: List.filled(cluster.members.size, Choice {}),
+    is_demanded: List.filled(cluster.misfits.size, false),
     limits: cluster.ends.map(end => max(end.margin, 0)),
     network: Network.new(cluster.node_count, slides, cluster.ends.map(end => end.span)),
   }
@@ -76,17 +79,23 @@ pub fn Draft.choose(edit self, at: Size, choice: Choice) {
 
 pub fn Draft.demand_cure(edit self, misfit: Size) {
   for end in @cluster.misfits[misfit] { @limits[end] += @cluster.ends[end].margin }
+  @is_demanded[misfit] = true
   @score.cured += 1
 }
 
 // Takes back a `demand_cure`.
 pub fn Draft.waive_cure(edit self, misfit: Size) {
   for end in @cluster.misfits[misfit] { @limits[end] -= @cluster.ends[end].margin }
+  @is_demanded[misfit] = false
   @score.cured -= 1
 }
 
 // The conflict's limits are the indexes of ends.
-pub fn Draft.solve(edit self) -> Conflict? { @network.solve(@limits) }
+pub fn Draft.solve(edit self, edit effort: Effort) -> Conflict? {
+  // This also pays for reading the answer.
+  effort.spend(2 * (@limits.size + @choices.size))
+  @network.solve(@limits, edit effort)
+}
 
 // This and `outcome` are only for a draft that's just been solved, with no conflict.
 pub fn Draft.distance_moved(self) -> Mm { @network.distance_moved() }
@@ -101,5 +110,13 @@ pub fn Draft.outcome(self) -> Outcome {
   }
 
   changes = @choices.filter_map(choice => choice.change)
-  Outcome { score: Score { ..@score, moved: @distance_moved() }, changes, moves }
+  cured = List.filled_by(@is_demanded.size, misfit => @is_cured(misfit)).count(each => each)
+  Outcome { score: Score { ..@score, cured, moved: @distance_moved() }, changes, moves }
+}
+
+// A gap may be cured along with others, and a search that's cut short may never ask about it.
+fn Draft.is_cured(self, misfit: Size) -> Bool {
+  @is_demanded[misfit] or @cluster.misfits[misfit].all(end => {
+    @network.growth_of(end) <= @limits[end] + @cluster.ends[end].margin
+  })
 }

@@ -4,6 +4,7 @@
 import ../units { Money }
 import ./cluster { Choice, Cluster, Member }
 import ./draft { Draft, Frontier, Score }
+import ./effort { Effort }
 
 pub type Aim =
   // Only the best plan, whatever it costs.
@@ -19,14 +20,14 @@ type Search {
 }
 
 // Adds to the frontier whatever it lacks for this aim.
-pub fn improve(edit frontier: Frontier, cluster: Cluster, aim: Aim) {
+pub fn improve(edit frontier: Frontier, cluster: Cluster, aim: Aim, edit effort: Effort) {
   var search = Search { draft: Draft.new(cluster), aim, undecided: [] }
   for at, member in cluster.members {
     search.draft.choose(at, ideal_choice(member))
     if member.choices.size > 1 { search.undecided.push(at) }
   }
 
-  search.decide_gaps(edit frontier, 0)
+  search.decide_gaps(edit frontier, 0, edit effort)
 }
 
 fn ideal_choice(member: Member) -> Choice {
@@ -40,32 +41,39 @@ fn ideal_choice(member: Member) -> Choice {
   ideal
 }
 
-fn Search.decide_gaps(edit self, edit frontier: Frontier, next: Size) {
+fn Search.decide_gaps(edit self, edit frontier: Frontier, next: Size, edit effort: Effort) {
   gaps_left = @draft.cluster.misfits.size - next
-  if gaps_left == 0 { return @decide_tolerances(edit frontier, 0) }
-  if not @is_promising(frontier, gaps_left) { return }
+  if gaps_left == 0 { return @decide_tolerances(edit frontier, 0, edit effort) }
+  if not @is_promising(frontier, gaps_left, edit effort) { return }
 
   @draft.demand_cure(next)
-  @decide_gaps(edit frontier, next + 1)
+  @decide_gaps(edit frontier, next + 1, edit effort)
   @draft.waive_cure(next)
-  @decide_gaps(edit frontier, next + 1)
+  @decide_gaps(edit frontier, next + 1, edit effort)
 }
 
-fn Search.decide_tolerances(edit self, edit frontier: Frontier, next: Size) {
-  if not @is_promising(frontier, 0) { return }
+fn Search.decide_tolerances(edit self, edit frontier: Frontier, next: Size, edit effort: Effort) {
+  if not @is_promising(frontier, 0, edit effort) { return }
   at = @undecided.get(next) else return frontier.offer(@draft.outcome())
 
   ideal = @draft.choices[at]
   for k in 0..@draft.cluster.members[at].choices.size {
     @draft.choose(at, @draft.cluster.members[at].choices[k])
-    @decide_tolerances(edit frontier, next + 1)
+    @decide_tolerances(edit frontier, next + 1, edit effort)
   }
 
   @draft.choose(at, ideal)
 }
 
 // Returns whether the draft might still lead to a plan that's wanted. If so, it's been solved.
-fn Search.is_promising(edit self, frontier: Frontier, gaps_left: Size) -> Bool {
+fn Search.is_promising(
+  edit self,
+  frontier: Frontier,
+  gaps_left: Size,
+  edit effort: Effort,
+) -> Bool {
+  // This pays for the decision that was just made, and for looking through the frontier.
+  effort.spend(2 * @draft.cluster.ends.size)
   hope = Score { ..@draft.score, cured: @draft.score.cured + gaps_left }
   is_wanted = match @aim {
     :most_cures => hope.cured >= frontier.best().score.cured
@@ -74,6 +82,6 @@ fn Search.is_promising(edit self, frontier: Frontier, gaps_left: Size) -> Bool {
 
   is_wanted
     and not frontier.outdoes(hope)
-    and @draft.solve() is none
+    and @draft.solve(edit effort) is none
     and not frontier.outdoes(Score { ..hope, moved: @draft.distance_moved() })
 }

@@ -5,8 +5,8 @@ import ../units
 
 // The first cluster's frontier, as cures, cost, distance moved and tolerances changed.
 fn scores(sheet: Sheet, aim: Aim) -> List<Text> {
-  var frontier = Frontier.new()
-  improve(edit frontier, cluster.all_in(Analysis.new(sheet))[0], aim)
+  var frontier = Frontier.new(), left = effort.unlimited
+  improve(edit frontier, cluster.all_in(Analysis.new(sheet))[0], aim, edit left)
   frontier.outcomes.map(outcome => {
     Score { cured, cost, moved, tightened } = outcome.score
     "{cured} {cost} {moved.text().without_trailing_zeros()} {tightened}"

@@ -7,6 +7,10 @@
 //
 // Lengths are only ever added and subtracted, so no move has more decimals than they have.
 import ../units { Mm }
+import ./effort { Effort }
+
+// What it takes to look at one arc in a search, with its share of the work on the queue.
+const steps_per_arc = 6
 
 // Two nodes. It grows by as much as `to` is shifted further than `from`.
 pub data Span { from: Size, to: Size }
@@ -60,6 +64,9 @@ fn Network.growth(self, arc: Size) -> Mm {
   @shifts[span.to] - @shifts[span.from]
 }
 
+// How much the limited span at this index has grown.
+pub fn Network.growth_of(self, limited: Size) -> Mm { @growth(2 * limited) }
+
 // How much the slide at this index has grown.
 pub fn Network.move_of(self, slide: Size) -> Mm { @growth(2 * (@limit_count + slide)) }
 
@@ -87,22 +94,25 @@ fn Network.room(self, at: Size) -> Mm? {
 fn Network.is_rigid(self, arc: Size) -> Bool { @arcs[arc].pull >= @arcs[arc].stiffness }
 
 // Moves the sizes as little as will keep each limited span from growing by more than its limit.
-// After a conflict the moves mean nothing, but other limits can still be tried.
-pub fn Network.solve(edit self, limits: [Mm]) -> Conflict? {
+// After a conflict the moves mean nothing, but other limits can still be tried. After it's cut
+// short, the network is of no more use.
+pub fn Network.solve(edit self, limits: [Mm], edit effort: Effort) -> Conflict? {
   require limits.size == @limit_count
 
   // Limits that rise go first, so that a conflict never rests on one that's out of date.
   for at, limit in limits {
     if @arcs[2 * at].limit is some(present) and limit > present {
       @arcs[2 * at].limit = limit
-      if @shorten(twin(2 * at)) is not none { panic("a higher limit makes no conflict") }
+      if @shorten(twin(2 * at), edit effort) is not none {
+        panic("a higher limit makes no conflict")
+      }
     }
   }
 
   for at, limit in limits {
     if @arcs[2 * at].limit == limit { continue }
     @arcs[2 * at].limit = limit
-    if @shorten(2 * at) is some(conflict) {
+    if @shorten(2 * at, edit effort) is some(conflict) {
       @arcs[2 * at].limit = @growth(2 * at)
       return conflict
     }
@@ -113,9 +123,9 @@ pub fn Network.solve(edit self, limits: [Mm]) -> Conflict? {
 
 // Shortens an arc that has grown too much. Whenever a loop of other arcs holds it back, it pulls
 // harder on that loop.
-fn Network.shorten(edit self, arc: Size) -> Conflict? {
+fn Network.shorten(edit self, arc: Size, edit effort: Effort) -> Conflict? {
   while @room(arc) is some(room) and room < 0 {
-    path = @take_up_room(@arcs[arc].span, -room) else return none
+    path = @take_up_room(@arcs[arc].span, -room, edit effort) else return none
     held = path + [arc]
     if held.all(each => @is_rigid(each)) {
       limits = held.filter(each => each < 2 * @limit_count).map(each => Size(each / 2))
@@ -137,13 +147,15 @@ type Slack = (Mm, Size)
 
 // Shortens a span by this much, or else by all that the arcs have room for, and then returns the
 // path that holds it. This is Dijkstra's search, from the span's end back to its start.
-fn Network.take_up_room(edit self, span: Span, wanted: Mm) -> List<Size>? {
+fn Network.take_up_room(edit self, span: Span, wanted: Mm, edit effort: Effort) -> List<Size>? {
+  effort.spend(@shifts.size)
   var slacks: List<Slack> = List.filled(@shifts.size, (wanted, 0))
   var arrivals: List<Size> = List.filled(@shifts.size, 0), queue = Heap<(Slack, Size)>()
   slacks[span.to] = (0, 0)
   queue.push((slacks[span.to], span.to), (a, b) => a < b)
   while queue.pop((a, b) => a < b) is some((slack, node)) and node != span.from {
     if slack != slacks[node] { continue }
+    effort.spend(steps_per_arc * @exits[node].size)
     for arc in @exits[node] {
       room = @room(arc) else continue
       further: Slack = (slack.0 + room, if @is_rigid(arc) { slack.1 } else { slack.1 + 1 })

@@ -4,15 +4,20 @@ fn slide(from: Size, to: Size, shrinks: Mm, grows: Mm) -> Slide {
   Slide { span: Span { from, to }, shrinks, grows }
 }
 
+fn Network.solve_fully(edit self, limits: [Mm]) -> Conflict? {
+  var left = effort.unlimited
+  @solve(limits, edit left)
+}
+
 test "one size makes up for another's move, and a conflict says what's short" {
   limited = [Span { from: 1, to: 0 }, Span { from: 0, to: 2 }]
   var network = Network.new(3, [slide(0, 1, 0.5, 0.5), slide(1, 2, 0.3, 0.5)], limited)
-  expect network.solve([-0.2, 0]) is none
+  expect network.solve_fully([-0.2, 0]) is none
   expect (network.move_of(0), network.move_of(1), network.distance_moved()) == (0.2, -0.2, 0.4)
 
-  conflict = network.solve([-0.4, 0]) else panic("the second can't shrink by that much")
+  conflict = network.solve_fully([-0.4, 0]) else panic("the second can't shrink by that much")
   expect conflict.limits.sorted() == [0, 1] and conflict.shortfall == 0.1
-  expect network.solve([0, 0]) is none and network.distance_moved() == 0
+  expect network.solve_fully([0, 0]) is none and network.distance_moved() == 0
 }
 
 // Every way to shift the nodes by whole millimeters, with the distance that it moves the sizes. The
@@ -46,7 +51,7 @@ test "the moves are the least that keep the limits, whatever was solved before" 
   var network = Network.new(6, slides, limited)
   for _ in 0..12 {
     limits = limited.map(_ => Mm(rng.below(6) - 2))
-    if network.solve(limits) is some(conflict) {
+    if network.solve_fully(limits) is some(conflict) {
       // However the sizes move, those limits are broken by at least the shortfall between them.
       for (shifts, _) in shiftings {
         over =

@@ -46,12 +46,17 @@ fn summary_lines(proposal: Proposal, unflagged: Size, mark: Mark) -> List<Line> 
     lines.push(line("With no budget, {gain.fitting} would fit for {gain.cost}.", look.flagged))
   }
 
+  if not proposal.is_exhaustive {
+    lines.push(line("The search was cut short, so a better plan may exist.", look.flagged))
+  }
+
   lines
 }
 
 fn why_none(proposal: Proposal) -> Text {
   limit = if proposal.beyond_budget is none { "" } else { " within the budget" }
-  "No plan makes more gaps fit{limit}."
+  found = if proposal.is_exhaustive { "" } else { " was found that" }
+  "No plan{found} makes more gaps fit{limit}."
 }
 
 fn change_lines(analysis: Analysis, changed: Sheet) -> List<Line> {
