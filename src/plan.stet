@@ -2,15 +2,16 @@
 import ./analysis { Analysis }
 import ./plan/cluster { Cluster }
 import ./plan/combine
-import ./plan/draft { Frontier, Outcome }
+import ./plan/draft { Aim, Frontier, Outcome }
 import ./plan/effort { Effort }
-import ./plan/exhaustive { Aim }
+import ./plan/exhaustive
+import ./plan/greedy
 import ./redraw
 import ./sheet { Sheet }
 import ./units { Money }
 import ./worst_case
 
-// For each stage of the search. This takes about half a second.
+// For each stage of the search. Each then takes a few tenths of a second at most.
 const default_effort = Effort { steps_left: 200_000_000 }
 
 // How many unflagged gaps fit after a plan, and what it adds to the cost of an assembly.
@@ -83,6 +84,10 @@ fn improve(
   aims: [Aim],
   limit: Effort,
 ) -> Bool {
+  _ = limit.share_out(clusters.size, (at, edit share) => {
+    greedy.improve(edit frontiers[at], clusters[at], aims[at], edit share)
+  })
+
   limit.share_out(clusters.size, (at, edit share) => {
     exhaustive.improve(edit frontiers[at], clusters[at], aims[at], edit share)
   })

@@ -43,6 +43,13 @@ pub fn Frontier.offer(edit self, take outcome: Outcome) {
   @outcomes.insert(@outcomes.count(other => other.score.cured < outcome.score.cured), outcome)
 }
 
+// Which outcomes a search should put in a frontier.
+pub type Aim =
+  // Only the best plan, whatever it costs.
+  | most_cures
+  // The best for each number of cures, if it costs no more than this.
+  | each_count(Money)
+
 // A choice for each member, and the gaps that have to be cured. `solve` finds the sizes for those.
 pub type Draft {
   pub readonly cluster: read Cluster,

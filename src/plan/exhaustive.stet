@@ -1,16 +1,9 @@
 // Finds a cluster's best plans by branch and bound. It decides which gaps to cure, and then each
 // tolerance. Until its turn, a dimension is given the best of all its choices at once. So a draft
 // is always at least as good as any plan that could follow from it.
-import ../units { Money }
 import ./cluster { Choice, Cluster, Member }
-import ./draft { Draft, Frontier, Score }
+import ./draft { Aim, Draft, Frontier, Score }
 import ./effort { Effort }
-
-pub type Aim =
-  // Only the best plan, whatever it costs.
-  | most_cures
-  // The best for each number of cures, if it costs no more than this.
-  | each_count(Money)
 
 type Search {
   draft: Draft,

@@ -34,8 +34,9 @@ fn lines(analysis: Analysis, proposal: Proposal) -> List<Line> {
 }
 
 fn summary_lines(proposal: Proposal, unflagged: Size, mark: Mark) -> List<Line> {
+  noun = if unflagged == 1 { "gap" } else { "gaps" }
   verb = if proposal.fitting_now == 1 { "fits" } else { "fit" }
-  now = "{proposal.fitting_now} of {unflagged.with_noun("gap", "gaps")} {verb} now"
+  now = "{proposal.fitting_now} of {unflagged} {noun} {verb} now"
   var lines: List<Line> = match proposal.plan {
     some(plan) => [line("{now}, and {plan.gain.fitting} afterwards, for {plan.gain.cost}.")]
     none => [line("{now}."), line("There's nothing to offer. {why_none(proposal)}")]
