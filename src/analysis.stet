@@ -121,6 +121,12 @@ pub fn Analysis.effects(self, changes: [Change]) -> List<Effect> {
 
 // Reports on every unflagged gap. `changed` differs only in its sizes and tolerances.
 pub fn Analysis.every_effect(self, changed: Sheet) -> List<Effect> {
+  claim every gap in 0..@findings.size {
+    (any effect in result { effect.gap == gap }) == (@findings[gap] is :one(_))
+  }
+
+  claim every effect in result { @is_accurate(effect, changed) }
+
   var effects = List<Effect>()
   for gap, finding in @findings {
     :one(links) = finding else continue

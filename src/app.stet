@@ -56,6 +56,9 @@ pub type App {
   // The suggestions on the screen are right for the sheet as it is now.
   claim if @advising is some(open) { open.is_up_to_date(@analysis.value) }
 
+  // So is the plan, and it keeps the rules.
+  claim if @proposal is some(open) { open.is_as_shown(@analysis.value) }
+
   // No change can slip past the saving, which goes by the revision.
   claim every method {
     @revision > old @revision
@@ -277,6 +280,23 @@ pub fn App.close_plan(edit self) { @proposal = none }
 // A plan that harms a gap is only asked about.
 pub fn App.accept_plan(edit self) {
   require @question is none
+
+  // The sheet changes at once just when no gap is harmed. Otherwise the question has every harm.
+  claim if (old @proposal)?.plan is not none {
+    harms = harm.between((old @analysis).value, @question?.sheet else @sheet())
+    if @question is some(question) {
+      @sheet() == old @sheet()
+        and not harms.is_empty()
+        and question.warning is :harms(listed)
+        and identical(listed, harms)
+    } else {
+      harms.is_empty()
+    }
+  }
+
+  // The sheet, or the one that a yes gives, is the one that was shown. It's one step for undo.
+  claim (@question?.sheet else @sheet()) == ((old @proposal)?.plan?.sheet else old @sheet())
+  claim if @sheet() != old @sheet() { @undo_list() == old @undo_list() + [old @sheet()] }
 
   offered = @proposal?.plan else return
   @change_or_ask(offered.sheet, "Accepted the plan for {offered.gain.cost}")

@@ -27,7 +27,7 @@ fn basis_of(before: Figures, after: Figures, need: Need) -> Basis? {
   if shown_misses(after, need) > shown_misses(before, need) { :estimate } else { none }
 }
 
-spec fn always_fits(sheet: Sheet, links: [Link], need: Need) -> Bool {
+pub spec fn always_fits(sheet: Sheet, links: [Link], need: Need) -> Bool {
   works(lowest(sheet.dimensions, links), need) and works(highest(sheet.dimensions, links), need)
 }
 

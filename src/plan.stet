@@ -1,5 +1,6 @@
 // Finds one plan for the whole assembly: the new sizes and tolerances that make the most gaps fit.
 import ./analysis { Analysis }
+import ./harm
 import ./plan/cluster { Cluster }
 import ./plan/combine
 import ./plan/draft { Aim, Frontier, Outcome }
@@ -7,7 +8,7 @@ import ./plan/effort { Effort }
 import ./plan/exhaustive
 import ./plan/greedy
 import ./redraw
-import ./sheet { Sheet }
+import ./sheet { Sheet, total_cents }
 import ./units { Money }
 import ./worst_case
 
@@ -29,18 +30,43 @@ pub data Proposal {
   is_exhaustive: Bool,
 }
 
+// The unflagged gaps that fit in the worst case, if the sheet's dimensions were these.
+spec fn fitting_in(analysis: Analysis, sheet: Sheet) -> Int {
+  range_list(0, analysis.findings.size).count(gap => {
+    analysis.findings.get(gap) is some(:one(links))
+      and analysis.sheet.gaps.get(gap)?.need is some(need)
+      and harm.always_fits(sheet, links, need)
+  })
+}
+
+spec fn Plan.is_as_shown(self, analysis: Analysis) -> Bool {
+  redraw.keeps_the_rules(analysis, @sheet)
+    and @gain.fitting == fitting_in(analysis, @sheet)
+    and @gain.cost.units == total_cents(@sheet.dimensions) - total_cents(analysis.sheet.dimensions)
+}
+
+pub spec fn Proposal.is_as_shown(self, analysis: Analysis) -> Bool {
+  @fitting_now == fitting_in(analysis, analysis.sheet)
+    and if @plan is some(plan) {
+      plan.is_as_shown(analysis) and plan.gain.fitting > @fitting_now
+    }
+}
+
 // `max_effort` only applies to a sheet that isn't small.
 pub fn propose(analysis: Analysis, max_effort: Effort = default_effort) -> Proposal {
+  claim result.is_as_shown(analysis)
+
   clusters = cluster.all_in(analysis).sorted_by(each => each.members.size * each.ends.size)
   limit = if is_small(clusters) { effort.unlimited } else { max_effort }
   Found { affordable, unlimited, is_exhaustive } =
     search(clusters, analysis.sheet.budget_left(), limit)
   fitting_now = count_fitting(analysis, analysis.sheet)
+  best = checked_plan(analysis, affordable)
   beyond = Gain { fitting: fitting_now + unlimited.score.cured, cost: unlimited.score.cost }
   Proposal {
     fitting_now,
-    plan: if affordable.score.cured > 0 { checked_plan(analysis, affordable) } else { none },
-    beyond_budget: if unlimited.score.cured > affordable.score.cured { beyond } else { none },
+    plan: if best.gain.fitting > fitting_now { best } else { none },
+    beyond_budget: if beyond.fitting > best.gain.fitting { beyond } else { none },
     is_exhaustive,
   }
 }
@@ -95,6 +121,8 @@ fn improve(
 
 // The figures come from the sheet that the plan gives, and not from the search.
 fn checked_plan(analysis: Analysis, outcome: Outcome) -> Plan {
+  claim result.is_as_shown(analysis)
+
   sheet = redraw.apply(analysis, outcome.changes, outcome.moves) catch _ {
     panic("the search keeps the rules")
   }
@@ -104,6 +132,8 @@ fn checked_plan(analysis: Analysis, outcome: Outcome) -> Plan {
 }
 
 fn count_fitting(analysis: Analysis, sheet: Sheet) -> Size {
+  claim result == fitting_in(analysis, sheet)
+
   var count: Size = 0
   for gap, finding in analysis.findings {
     :one(links) = finding else continue
