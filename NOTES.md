@@ -1,10 +1,9 @@
 # Notes
 
 ## Open questions
-- A plan's tolerances follow "the same rules as a suggestion". That's taken to mean which prices may
-  be used, and what they cost. It isn't taken to include leaving a gap's middle within its need, since
-  the ticket lists what a plan must keep to. So a plan may move the middle of a gap that it doesn't
-  cure out of its need, and is then marked as harmful if the misses rise. Should that be ruled out?
+- Centering can put a size outside its leeway, as for 2.2 +0.2/0 with a leeway of 2.1 to 2.25. Rule 11
+  forbids that, and the ticket lets nothing else change, so `c` refuses and says why. Should the
+  leeway move with the size instead?
 
 ## Rules that must always hold
 1. If every part is within its tolerances, the gap is within the worst case that I was shown. Those
@@ -21,6 +20,9 @@
 11. A size is never outside its leeway, and a plan never changes a size that has none.
 12. After a plan, no unflagged gap's worst case is further outside its need at either end, and each
     is exactly what I was shown.
+13. Centering leaves a dimension's smallest and largest sizes as they were, so no gap's worst case,
+    verdict or estimate changes.
+14. Centering loses no price, and changes no price's amount or width.
 
 ## Other rules
 - Lengths have up to 6 decimals and are at most 1,000,000 mm either way. Prices have up to 2 decimals
@@ -74,10 +76,15 @@
 - A suggestion lists every flagged gap as one on which its effect is unknown.
 - A leeway is two lengths with the word `to` between them, the smaller first. The size lies between
   them or at one. Anything else is refused, in the form or in a file.
+- Centering is an edit by hand. It doesn't ask, even on a bought-in part, and what's spent follows
+  from the new prices, even if that's over the budget. Prices that become alike are all kept.
+- Centering is refused whole, with the reason and nothing to undo, if the middle is outside the
+  leeway or beyond 1,000,000 mm, or if half of the tolerance's or a price's width takes 7 decimals.
 - A plan changes only made-here dimensions in unflagged gaps' chains. Each may get a priced tolerance
   that's inside its present one, a size within its leeway, or both. Moving a size costs nothing.
-- A new size has no more decimals than the finest length on the sheet, counting prices' tolerances
-  and leeways.
+- Unlike a suggestion, a plan may move the middle of a gap that it doesn't cure out of its need.
+- A plan's new size has no more decimals than the finest length on the sheet, counting prices'
+  tolerances and leeways.
 - The plan has the most gaps that fit in the worst case, then costs least, then moves sizes least in
   all, then changes the fewest tolerances. The same sheet always gets the same plan. Harm doesn't
   change which it is.
