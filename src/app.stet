@@ -1,5 +1,6 @@
 // The state of the interface, and what the user can do to it. There are no ports here.
 import ./analysis { Analysis }
+import ./center
 import ./form { Form, Subject }
 import ./harm { Harm }
 import ./name { Name }
@@ -7,6 +8,7 @@ import ./plan { Proposal }
 import ./sheet { Sheet, total_cents }
 import ./suggest { Advice }
 import ./tighten
+import ./units { length_text }
 import ./worst_case
 
 pub type Page = gaps | dimensions
@@ -138,6 +140,25 @@ pub fn App.toggle_bought_in(edit self) {
   sheet.toggle_bought_in(part)
   source = if sheet.is_bought_in(part) { "bought in" } else { "made here" }
   @change_to(sheet, "Marked {part} as {source}")
+}
+
+pub fn App.center_dimension(edit self) {
+  before = @sheet().dimensions[@selected_dimension]
+  after = center.centered(before) catch refusal {
+    @notice = "It can't be centered: {refusal.reason}."
+    return
+  }
+
+  if after == before {
+    @notice = "It's centered already."
+    return
+  }
+
+  var sheet = copy @sheet()
+  sheet.dimensions[@selected_dimension] = after
+  places = sheet.places()
+  size = length_text(after.nominal, places)
+  @change_to(sheet, "Centered at {size} {after.tolerance.text(places)}")
 }
 
 pub fn App.open_form(edit self, subject: Subject) { @form = Form.new(@sheet(), subject) }

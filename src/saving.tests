@@ -170,3 +170,20 @@ test "a harmful plan reaches the file only after y" with scenarios {
     expect sheet_on_disk().spent() == 0.50
   })
 }
+
+test "a centered dimension is saved at once, and is there on opening again" with scenarios {
+  scenarios.run(program.main, autostart: false, () => {
+    scenarios.write_file("valve.json", steam_valve_json)
+    (app, to_groove) = (start_on_valve(), "2" + "\x1b[B".repeat(7))
+    press(app, "{to_groove}c", "Centered at 2.25 ±0.05")
+    expect sheet_on_disk().dimensions[7].nominal == 2.25
+    press(app, "u", "Undone")
+    expect sheet_on_disk() == samples.steam_valve()
+    app.type_text("cq")
+    expect app.wait_for_exit(1s) == 0
+
+    again = start_on_valve()
+    press(again, to_groove, "±0.025 for 0.50")
+    expect screen(again).contains("2.25  ±0.05")
+  })
+}

@@ -52,6 +52,7 @@ pub fn show(edit app: App) {
   if look.is_edit_pressed() { app.open_form(:dimension(app.selected_dimension)) }
   if ui.is_pressed(:char('d'), help: "delete") { app.delete_dimension() }
   if ui.is_pressed(:char('b'), help: "bought in") { app.toggle_bought_in() }
+  if ui.is_pressed(:char('c'), help: "center") { app.center_dimension() }
 }
 
 fn cell(analysis: Analysis, row: Size, column: Size) -> Text {

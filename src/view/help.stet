@@ -7,7 +7,7 @@ const help = """
   a e d     add, edit or delete a row           tab   scroll the details
   s         suggest changes for this gap        m     set the budget
   p         plan for the whole assembly         u     undo
-  b         mark a part as bought in, or not
+  b         mark a part as bought in, or not    c     center a tolerance
 
   Surfaces lie along one axis, and each dimension or gap goes from left to
   right. Where two parts touch, give both surfaces the same name.
