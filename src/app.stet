@@ -143,6 +143,22 @@ pub fn App.toggle_bought_in(edit self) {
 }
 
 pub fn App.center_dimension(edit self) {
+  spec at = old @selected_dimension
+  spec was = (old @sheet()).dimensions[at]
+
+  // The selected dimension is centered if it can be, and stays selected. Nothing else changes.
+  claim if center.can_center(was) { center.is_centered(@sheet().dimensions[at]) }
+  claim center.loses_nothing(was, @sheet().dimensions[at]) and @selected_dimension == at
+  claim @sheet() == Sheet { ..old @sheet(), dimensions: @sheet().dimensions }
+  claim @sheet().dimensions == (old @sheet()).dimensions.with_item_at(at, @sheet().dimensions[at])
+
+  // It's one step for undo, or none if there was nothing to do.
+  claim if center.is_centered(was) or not center.can_center(was) {
+    @sheet() == old @sheet() and @undo_list() == old @undo_list()
+  } else {
+    @undo_list() == old @undo_list() + [old @sheet()]
+  }
+
   before = @sheet().dimensions[@selected_dimension]
   after = center.centered(before) catch refusal {
     @notice = "It can't be centered: {refusal.reason}."

@@ -1,12 +1,52 @@
 // Rewrites a dimension so that its size is the middle of its limits, and its tolerances are ± ones.
+import ./analysis { Analysis }
+import ./chain
 import ./sheet { Dimension, Offer }
 import ./units { Length, Tolerance }
+import ./worst_case
 
 pub table Refusal | reason: Str {
   middle_too_fine | "its middle would take more than 6 decimals"
   price_too_fine  | "a price's ± tolerance would take more than 6 decimals"
   too_large       | "its middle is beyond 1000000 mm"
   outside_leeway  | "its middle is outside its leeway"
+}
+
+// These are in nanometers.
+spec fn width(tolerance: Tolerance) -> Int { tolerance.upper.units - tolerance.lower.units }
+
+spec fn ends(dimension: Dimension) -> (Int, Int) {
+  (nominal, tolerance) = (dimension.nominal.units, dimension.tolerance)
+  (nominal + tolerance.lower.units, nominal + tolerance.upper.units)
+}
+
+// Whether the tolerance and those of all the prices are ± ones.
+pub spec fn is_centered(dimension: Dimension) -> Bool {
+  dimension.tolerance.lower == -dimension.tolerance.upper
+    and every offer in dimension.offers { offer.tolerance.lower == -offer.tolerance.upper }
+}
+
+// Whether it's the same dimension, with the same limits, and the same prices for the same widths.
+pub spec fn loses_nothing(before: Dimension, after: Dimension) -> Bool {
+  (after.part, after.from, after.to) == (before.part, before.from, before.to)
+    and after.leeway == before.leeway
+    and ends(after) == ends(before)
+    and after.offers.size == before.offers.size
+    and every i in 0..before.offers.size {
+      after.offers[i].price == before.offers[i].price
+        and width(after.offers[i].tolerance) == width(before.offers[i].tolerance)
+    }
+}
+
+// Whether each width halves exactly, and the middle is within a kilometer and within any leeway.
+pub spec fn can_center(dimension: Dimension) -> Bool {
+  middle = (ends(dimension).0 + ends(dimension).1) / 2
+  width(dimension.tolerance) % 2 == 0
+    and (every offer in dimension.offers { width(offer.tolerance) % 2 == 0 })
+    and -1_000_000_000_000 <= middle <= 1_000_000_000_000
+    and if dimension.leeway is some(leeway) {
+      leeway.smallest.units <= middle <= leeway.largest.units
+    }
 }
 
 // The ± tolerance of the same width, or none if that would have to be rounded.
@@ -22,10 +62,45 @@ fn centered_offer(offer: Offer) -> Offer {
 
 // Fails if a sheet couldn't hold the result exactly.
 pub fn centered(dimension: Dimension) -> Dimension {
+  claim succeeds == can_center(dimension)
+  claim if succeeds { is_centered(result) and loses_nothing(dimension, result) }
+  claim if is_centered(dimension) { succeeds and result == dimension }
+
   tolerance = centered_tolerance(dimension.tolerance) else fail Refusal.middle_too_fine
   nominal = Length.of(dimension.smallest() + tolerance.upper) else fail Refusal.too_large
   if not sheet.is_within(nominal, dimension.leeway) { fail Refusal.outside_leeway }
 
   offers = dimension.offers.map(offer => centered_offer(offer))
   Dimension { ..dimension, nominal, tolerance, offers }
+}
+
+// The chains are found again after centering. No gap is flagged or unflagged by it, and each keeps
+// its worst case, which is all that its verdict goes by.
+pub proof fn gaps_stay_the_same(before: Analysis, after: Analysis, at: Size, gap: Size) {
+  spec was = before.sheet.dimensions
+  spec now = after.sheet.dimensions
+
+  require at < was.size and now.size == was.size, gap < before.findings.size
+  require after.sheet.gaps == before.sheet.gaps and now == was.with_item_at(at, now[at])
+  require loses_nothing(was[at], now[at])
+
+  claim (after.findings[gap] is :one(_)) == (before.findings[gap] is :one(_))
+  claim if before.findings[gap] is :one(links) {
+    after.findings[gap] == before.findings[gap]
+      and worst_case.lowest(now, links) == worst_case.lowest(was, links)
+      and worst_case.highest(now, links) == worst_case.highest(was, links)
+  }
+
+  spec measured = before.sheet.gaps[gap]
+  prove every route: List<chain.Link> {
+    chain.is_route(was, route, measured) == chain.is_route(now, route, measured)
+  }
+
+  if before.findings[gap] is :one(links) {
+    chain.only_one_finding_is_right(now, measured, links, after.findings[gap])
+  }
+
+  if after.findings[gap] is :one(links) {
+    chain.only_one_finding_is_right(was, measured, links, before.findings[gap])
+  }
 }

@@ -1,4 +1,3 @@
-import ./analysis { Analysis }
 import ./samples { dimension, gap }
 import ./sheet { Sheet }
 import ./units { Mm }
