@@ -1,5 +1,5 @@
 #!/usr/bin/env python3
-"""Accepts suggestions in the built program, $PROGRAM, on a sheet far larger than a real one.
+"""Accepts suggestions and centers in the built program, $PROGRAM, on a very large sheet.
 
 The prices and tolerances are irregular, which is the search's hardest case. The sheet that's saved
 is then checked with Python's exact numbers.
@@ -58,13 +58,13 @@ def worst_case(dimensions):
     return low, high
 
 
-def run():
-    """Accepts the first suggestion, which on this sheet harms some of the other gaps."""
+def run(steps):
+    """Waits for each step's prompt, and then types its keys."""
     keyboard, terminal = pty.openpty()
     fcntl.ioctl(terminal, termios.TIOCSWINSZ, struct.pack("4H", 24, 80, 0, 0))
     program = subprocess.Popen([os.environ["PROGRAM"], "big.json"], stdin=terminal, stdout=terminal)
     os.close(terminal)
-    for prompt, keys in [(b"Verdict", b"s\r"), (b"harmed", b"yq")]:
+    for prompt, keys in steps:
         screen = b""
         while prompt not in screen:
             assert select.select([keyboard], [], [], 60)[0], f"it didn't show {prompt}"
@@ -93,7 +93,8 @@ def accept_first_suggestion(least, most):
         before = json.load(file, parse_float=Decimal)["dimensions"]
 
     started = time.monotonic()
-    run()
+    # On this sheet, the first suggestion harms some of the other gaps.
+    run([(b"Verdict", b"s\r"), (b"harmed", b"yq")])
     print(f"opened, searched and saved in {time.monotonic() - started:.1f} s")
 
     with open("big.json") as file:
@@ -107,6 +108,28 @@ def accept_first_suggestion(least, most):
             spent += min(each["price"] for each in quotes)
     assert 0 < spent <= BUDGET, spent
     return worst_case(after)
+
+
+def center_first(dimensions):
+    with open("big.json", "w") as file:
+        json.dump({"dimensions": dimensions, "gaps": other_gaps, "bought_in": bought_in}, file)
+    with open("big.json") as file:
+        expected = json.load(file, parse_float=Decimal)
+    first = expected["dimensions"][0]
+    first["nominal"] += sum(first["tolerance"].values()) / 2
+    for each in [first] + first["offers"]:
+        half = (each["tolerance"]["upper"] - each["tolerance"]["lower"]) / 2
+        each["tolerance"] = {"lower": -half, "upper": half}
+
+    started = time.monotonic()
+    run([(b"Verdict", b"2c"), (b"Press", b"q")])
+    print(f"opened, centered and saved in {time.monotonic() - started:.1f} s")
+
+    with open("big.json") as file:
+        after = json.load(file, parse_float=Decimal)
+    assert all(after[key] == expected[key] for key in ("gaps", "bought_in"))
+    for wanted, saved in zip(expected["dimensions"], after["dimensions"], strict=True):
+        assert {key: saved[key] for key in wanted} == wanted
 
 
 dimensions = [dimension(index) for index in range(DIMENSIONS)]
@@ -127,3 +150,7 @@ most = least + 10 * DIMENSIONS
 low, high = accept_first_suggestion(least, most)
 assert 2 * least <= low + high <= 2 * most, (low, high)
 assert high - low < (first_high - first_low) * 2 / 3, (low, high)
+
+# The dimension that's centered has all 6,000 of the sheet's prices.
+all_offers = [offer for each in dimensions for offer in each["offers"]]
+center_first([{**dimensions[0], "tolerance": tolerance(0, 201), "offers": all_offers}] + dimensions[1:])
