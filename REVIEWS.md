@@ -1,5 +1,44 @@
 # Reviews
 
+## 2027-01-09, second review, at 65f6f15
+**One bug found.**
+
+### Bug: an Alt key in a form throws the form away, and then changes and saves the sheet
+Alt-Backspace, Alt-B, Alt-F and Alt-D are the usual keys for deleting and moving by a word, and the
+form does take their fellows Ctrl-U and Ctrl-W. A terminal sends each as two bytes at once, such as
+`1b 62` for Alt-B, and `tmux send-keys M-b` does that. Each case starts from a fresh copy of
+examples/steam-valve.json, on a screen of 80 by 24.
+
+| Keys | What the program did |
+|-|-|
+| `2`, ↓ eight times to the seal, `e`, Alt-B, Alt-F | Alt-B closed the form, and saved the seal as made here without asking. Alt-F cleared the message about that. Then `1`, `s` and Enter tightened the seal from ±0.05 to ±0.02, with no warning. |
+| `2`, `a`, `spring`, Tab, `bdy`, Alt-Backspace, `body f` | The form vanished with all that was typed. The letters then marked the body as bought in, and deleted its seat → body face. The file had 12 dimensions of 13, and no message was left on the screen. |
+| `e`, Home, Alt-D, or else `m`, Alt-D | The form closed, and the gap Seat lift was deleted from the file. |
+
+**The right answer:** the form stays open, the key edits the field or does nothing, and the sheet
+doesn't change before Enter. The user pressed neither Esc nor a command. By NOTES.md, what's entered
+is never lost without their being told (rule 7), and editing a dimension never takes it from bought
+in to made here without asking (rule 10). The first case ends with a suggestion altering a bought-in
+part, which SPEC.md rules out.
+
+`u` brings back the sheet if the change is noticed before quitting, but not what was typed. Esc
+followed quickly by a key is meant to count as two keys, but neither README.md nor NOTES.md accepts
+this result of it.
+
+### What else was tried, all in the built program, with nothing wrong
+- 1,200 random sheets of 8 to 60 dimensions and 3 to 25 gaps, with 345 suggestions and 537 plans
+  accepted. Each worst case, verdict and estimate of misses in the table of gaps, before and after,
+  agreed with a separate program. So did the harm marks and the questions' counts. None panicked,
+  including the 122 searches for a plan that were cut short.
+- Two copies open on one file, a file that's moved while open, and a save that a size limit cuts off.
+  SIGTERM, SIGHUP, SIGINT and SIGQUIT each printed an unsaved sheet and put the terminal back.
+- Resizing each page, the forms and the help, from 0 by 0 to 500 by 200. Negative figures at each
+  width from 30 to 89, a line that's taller than its panel, and a wide figure in row 1,501.
+- Ctrl with an arrow, function keys, a bracketed paste outside a form, and running with no terminal.
+  Names that look like JSON, and a file with a byte-order mark and CRLF.
+- Time. `s` took at most 3.2 s, on 20 dimensions with 50 one-sided prices each. `p` took 1.5 s on
+  20,000 separate gaps under one budget. Typing keeps up on 2,000 dimensions and 2,000 gaps.
+
 ## 2027-01-09, at 497a9b1
 **No bug found.**
 
