@@ -187,3 +187,55 @@ test "a centered dimension is saved at once, and is there on opening again" with
     expect screen(again).contains("2.25  ±0.05")
   })
 }
+
+// Types each of these by itself, as a person would. Esc and a key in one text are an Alt key.
+fn type_slowly(app: HostProcess, keys: [Str]) {
+  for key in keys {
+    app.type_text(key)
+    wait(100ms)
+  }
+}
+
+fn is_valve_untouched() -> Bool { scenarios.read_file_bytes("valve.json") == steam_valve_json }
+
+test "Alt-B and Alt-F leave a form open, and Alt-Y doesn't answer a question" with scenarios {
+  scenarios.run(program.main, autostart: false, () => {
+    scenarios.write_file("valve.json", steam_valve_json)
+    app = start_on_valve()
+    type_slowly(app, ["2", "\x1b[B".repeat(8), "e", "\x1bb", "\x1bf"])
+    expect screen(app).contains("Part       seal") and is_valve_untouched()
+
+    type_slowly(app, ["\x1b"])
+    expect not screen(app).contains("Edit dimension") and screen(app).contains("part is bought in")
+
+    type_slowly(app, ["e\x15stem\r", "\x1by"])
+    expect screen(app).contains("Move a bought-in dimension?") and is_valve_untouched()
+  })
+}
+
+test "Alt-Backspace, Alt-Enter and Alt-← keep what's been typed in a form" with scenarios {
+  scenarios.run(program.main, autostart: false, () => {
+    scenarios.write_file("valve.json", steam_valve_json)
+    app = start_on_valve()
+    type_slowly(app, ["2aspring\tbdy", "\x1b\x7f", "body f", each("", "\x1b\r", "\x1b\x1b[D")])
+    expect screen(app).contains("Part       spring") and screen(app).contains("From       body f")
+    expect is_valve_untouched()
+  })
+}
+
+test "Alt-D closes nothing, and deletes no gap" with scenarios {
+  scenarios.run(program.main, autostart: false, () => {
+    (key, title) = each(
+      ("1", "Gaps, in mm"),
+      ("e", "Edit gap"),
+      ("m", "Budget"),
+      ("s", "Suggestions for Seat lift"),
+      ("p", "Plan for the whole assembly"),
+      ("?", "Will the Parts Fit"),
+    )
+    scenarios.write_file("valve.json", steam_valve_json)
+    app = start_on_valve()
+    type_slowly(app, [key, "\x1bd"])
+    expect screen(app).contains(title) and gaps_on_disk() == 5
+  })
+}
