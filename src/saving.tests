@@ -239,3 +239,64 @@ test "Alt-D closes nothing, and deletes no gap" with scenarios {
     expect screen(app).contains(title) and gaps_on_disk() == 5
   })
 }
+
+// Every key of a keyboard with Alt, in the ways that terminals send them. Alt-Esc is one of them.
+fn alt_keys() -> List<Text> {
+  var keys = List.filled_by(128, code => "\x1b{Char(u8(code))}") + ["\x1bé", "\x1b\x1b[Z"]
+  for letter in "ABCDHFPQRS".chars {
+    keys.extend(["\x1b[1;3{letter}", "\x1b[1;7{letter}", "\x1b\x1bO{letter}"])
+  }
+
+  for letter in "ABCDHF".chars { keys.push("\x1b\x1b[{letter}") }
+  for number in [2, 3, 5, 6, 15, 24] { keys.extend(["\x1b[{number};3~", "\x1b\x1b[{number}~"]) }
+  keys
+}
+
+test "outside a form's fields, no Alt key does anything" with scenarios {
+  scenarios.run(program.main, autostart: false, () => {
+    (sheet, keys) = each(
+      (samples.steam_valve(), "\x1b[B"),
+      (samples.steam_valve(), "du\t"),
+      (samples.steam_valve(), "2\x1b[B"),
+      (samples.steam_valve(), "s\x1b[B"),
+      (samples.steam_valve(), "p"),
+      (samples.steam_valve(), "?"),
+      (lopsided_stem(), "s\r"),
+      (samples.one_sided_groove(["Room"]), "p\r"),
+      (stem_and_seals(), "2e\x15stem\r"),
+    )
+    scenarios.write_file("valve.json", sheet_file.to_json(sheet))
+    app = start_command("valve.json", has_terminal: true)
+    type_slowly(app, ["", keys])
+
+    // Nothing is drawn, not even a change of color.
+    drawn = app.terminal_output()
+    for key in alt_keys() {
+      type_slowly(app, [key])
+      expect (key, app.terminal_output().size) == (key, drawn.size)
+    }
+
+    expect sheet_on_disk() == sheet
+    expect app.exit_code() is none
+  })
+}
+
+test "in a form, no Alt key reaches beyond the field that it's pressed in" with scenarios {
+  scenarios.run(program.main, autostart: false, () => {
+    (keys, field) =
+      each(("2a", "Part  "), ("2e\t", "From  "), ("e\t\t\t", "At least  "), ("sm", "Budget  "))
+    scenarios.write_file("valve.json", steam_valve_json)
+    app = start_on_valve()
+    type_slowly(app, [keys, "\x15one two"])
+    before = screen(app)
+    expect before.lines().any(row => row.contains(field) and row.contains("one two"))
+
+    // Typing the field afresh brings back the screen, if the cursor is still there.
+    for key in alt_keys() {
+      type_slowly(app, ["\x1b[D", key, "\x05\x15one two"])
+      expect (key, screen(app)) == (key, before)
+    }
+
+    expect is_valve_untouched()
+  })
+}
