@@ -23,6 +23,7 @@
 13. Centering leaves a dimension's smallest and largest sizes as they were, so no gap's worst case,
     verdict or estimate changes.
 14. Centering loses no price, and changes no price's amount or width.
+15. No Alt key closes a form, answers a question or changes the sheet.
 
 ## Other rules
 - Lengths have up to 6 decimals and are at most 1,000,000 mm either way. Prices have up to 2 decimals

@@ -50,6 +50,8 @@ pub type App {
   pub selected_suggestion: Size = 0,
   pub form: Form? = none,
   pub shows_help: Bool = false,
+  // An Esc has arrived, and may yet turn out to be part of an Alt key.
+  pub has_pending_escape: Bool = false,
   // This is shown until the next key.
   pub notice: Text = "",
   // This is shown until a save succeeds.
@@ -263,8 +265,6 @@ pub fn App.open_suggestions(edit self) {
   @selected_suggestion = 0
 }
 
-pub fn App.close_suggestions(edit self) { @advising = none }
-
 // A suggestion that harms a gap is only asked about.
 pub fn App.accept_suggestion(edit self) {
   require @question is none
@@ -311,8 +311,6 @@ pub fn App.accept_suggestion(edit self) {
 }
 
 pub fn App.open_plan(edit self) { @proposal = Frozen.of(plan.propose(@analysis.value)) }
-
-pub fn App.close_plan(edit self) { @proposal = none }
 
 // A plan that harms a gap is only asked about.
 pub fn App.accept_plan(edit self) {
@@ -362,4 +360,21 @@ pub fn App.say_no(edit self) {
   claim @sheet() == old @sheet() and @form == old @form and @question is none
 
   @question = none
+}
+
+// Closes whatever is in front, as Esc does.
+pub fn App.go_back(edit self) {
+  claim @sheet() == old @sheet() and @question is none
+  claim if old @question is not none { @form == old @form }
+
+  @notice.clear()
+  if @question is not none {
+    @say_no()
+  } else if @shows_help {
+    @shows_help = false
+  } else if @form is not none {
+    @form = none
+  } else if @page is :gaps {
+    if @proposal is not none { @proposal = none } else { @advising = none }
+  }
 }

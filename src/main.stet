@@ -50,9 +50,8 @@ fn autosave(edit state: State) {
 
 // Takes over the terminal, runs the view until it ends, and then puts the terminal back.
 fn run_on_screen(edit state: State) -> ui.Ending {
-  // Without Alt, a key that quickly follows Esc counts by itself. Without the mouse, the terminal
-  // lets figures be selected and copied.
-  options = ui.Options { uses_alt: false, uses_mouse: false }
+  // Without the mouse, the terminal lets figures be selected and copied.
+  options = ui.Options { uses_mouse: false }
   (ending, received) = terminal.full_screen(time_to_stop, screen => with ScreenIo = screen.io() {
     ui.run(edit state, options, (edit draft, edit provider) => with ui.View = edit provider {
       view.show(edit draft.app)

@@ -6,6 +6,7 @@ import ./view/dimensions
 import ./view/editor
 import ./view/gaps
 import ./view/help
+import ./view/keys
 import ./view/look
 import ./view/plan
 import ./view/question
@@ -16,11 +17,7 @@ pub fn show(edit app: App) {
   // Only y answers a question with a yes.
   claim before App.say_yes(_) { last ui.is_pressed(:char('y'), _, _) returned true }
 
-  ui.intercept_keys(_ => {
-    app.notice.clear()
-    false
-  })
-
+  keys.intercept(edit app)
   header(edit app)
   ui.component(app.page.name, () => match app.page {
     :gaps if app.proposal is not none => plan.show(edit app)

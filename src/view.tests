@@ -7,16 +7,30 @@ import ./samples {
 import ./units
 
 const clear = "\x15"
-const escape = "\x1b"
 const down = "\x1b[B"
 const page_down = "\x1b[6~"
+
+// Esc by itself, since `type_into` pauses at a NUL. With no pause, it's part of an Alt key.
+const escape = "\x1b\x00"
 
 // Types the keys, and returns the screen's rows with each run of spaces made into one.
 fn type_into(edit app: App, keys: Str, size: (Int, Int) = (80, 24)) -> Text {
   var session = ui.Session.new(size)
-  session.send_keys(keys, uses_alt: false)
+  for burst in keys.split('\x00') {
+    session.send_keys(burst)
+    pause(edit session, edit app)
+  }
+
   frame = session.render((edit provider) => with ui.View = edit provider { show(edit app) })
   frame.text().lines().map(line => line.words().list().join(" ")).join("\n")
+}
+
+// Handles the keys that were sent, and waits for long enough that an Esc at their end counts.
+fn pause(edit session: ui.Session, edit app: App) {
+  _ = session.render((edit provider) => with ui.View = edit provider { show(edit app) })
+  if not app.has_pending_escape { return }
+  session.advance(keys.escape_delay)
+  _ = session.render((edit provider) => with ui.View = edit provider { show(edit app) })
 }
 
 fn valve_after(keys: Str) -> Text {
@@ -95,6 +109,23 @@ test "letters in a form aren't shortcuts, and Esc discards them" {
   var app = App.new(steam_valve())
   expect not type_into(edit app, "\rqdu2{escape}").contains("Edit gap")
   expect app.revision == 0 and app.page is :gaps
+}
+
+test "Alt keys move and delete by words in a form" {
+  (alt_keys, left) = each(
+    ("\x1bbX", "one Xtwo"),
+    ("\x1b\x1b[DX", "one Xtwo"),
+    ("\x01\x1bfX", "oneX two"),
+    ("\x01\x1b[1;3CX", "oneX two"),
+    ("\x01\x1bdX", "X two"),
+    ("\x1b\x7fX", "one X"),
+  )
+  expect valve_after("2aone two{alt_keys}").contains("Part {left} new part")
+}
+
+test "Esc leaves the suggestions or the plan open while another page is in front" {
+  key = each("s", "p")
+  expect valve_after("{key}2{escape}1") == valve_after(key)
 }
 
 test "a form points out new names, and those that are like them" {
@@ -211,8 +242,8 @@ test "it says why a gap needs no suggestions, or can have none" {
 test "no keys cause a panic, and undoing them all restores the sheet" (choices: List<u8>) {
   var app = App.new(steam_valve()), session = ui.Session.new((80, 24))
   for choice in choices.first_items(40) {
-    _ = session.render((edit provider) => with ui.View = edit provider { show(edit app) })
-    events = session.active_events()
+    pause(edit session, edit app)
+    events = session.active_events() + [:key(:escape, :plain)]
     session.send_event(events[choice % events.size])
   }
 
@@ -410,7 +441,7 @@ test "a row's mark follows the suggestion that's in it" {
   sheet.dimensions[0] = dimension("groove a b 2.2 +0.2/0 +0.1/0=0.50 +0.17/+0.03=0.10")
   var app = App.new(sheet), session = ui.Session.new((80, 24))
   for (keys, is_marked) in [("s", true), ("m0.1\r", false), ("m{clear}\r", true)] {
-    session.send_keys(keys, uses_alt: false)
+    session.send_keys(keys)
     frame = session.render((edit provider) => with ui.View = edit provider { show(edit app) })
     first_row = frame.text().lines().first_where(row => row.contains("1 change"))
     expect first_row?.contains("HARMFUL") == is_marked

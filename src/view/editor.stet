@@ -23,7 +23,6 @@ pub fn show(edit app: App) {
     }
 
     ui.label("enter save   tab/↑↓ other field   ctrl-u clear   esc cancel", style: look.muted)
-    if ui.is_pressed(:escape) { app.form = none }
   })
 }
 

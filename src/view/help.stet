@@ -1,6 +1,7 @@
 // The dialog that explains the keys and the figures.
 import extra/term_ui as ui
 import ../app { App }
+import ./keys
 
 const help = """
   1 2 ← →   the pages of gaps and dimensions    ↑ ↓   select a row
@@ -30,7 +31,8 @@ pub fn show(edit app: App) {
   if not app.shows_help { return }
   ui.dialog("help", "Will the Parts Fit", width: :fixed(78), () => {
     ui.text(help)
-    if ui.is_pressed(:escape, help: "close") or ui.is_pressed(:char('?')) { app.shows_help = false }
+    keys.list_escape("close")
+    if ui.is_pressed(:char('?')) { app.shows_help = false }
     ui.key_help()
   })
 }

@@ -7,12 +7,13 @@ import ../harm
 import ../plan { Proposal }
 import ../sheet { Dimension, Sheet }
 import ../units { length_text }
+import ./keys
 import ./look { Line, cell, line }
 import ./report { Mark }
 
 pub fn show(edit app: App) {
   proposal = app.proposal else return
-  if ui.is_pressed(:escape, help: "back") { return app.close_plan() }
+  keys.list_escape("back")
 
   look.details("Plan for the whole assembly", 0, app.revision, _ => {
     lines(app.analysis.value, proposal.value)

@@ -28,7 +28,7 @@ pub fn show(edit app: App) {
     ui.separator()
     ui.label("y yes   n/esc go back", style: look.muted)
     if ui.is_pressed(:char('y')) { app.say_yes() }
-    if ui.is_pressed(:char('n')) or ui.is_pressed(:escape) { app.say_no() }
+    if ui.is_pressed(:char('n')) { app.say_no() }
   })
 }
 

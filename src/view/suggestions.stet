@@ -6,6 +6,7 @@ import ../harm { Harm }
 import ../suggest { Advice, Suggestion }
 import ../tighten { Change }
 import ../units { length_text }
+import ./keys
 import ./look { Line, cell, line }
 import ./report { Mark }
 
@@ -26,7 +27,7 @@ pub fn show(edit app: App, screen_rows: Size) {
   (analysis, advice) = (app.analysis, advising.advice)
   title = "Suggestions for {app.sheet().gaps[advising.gap].name}"
   remarks = remarks_on(advice.value).join(" ")
-  if ui.is_pressed(:escape, help: "back") { return app.close_suggestions() }
+  keys.list_escape("back")
 
   unused = unused_lines(analysis.value, advising.gap)
   count = advice.suggestions.size
