@@ -868,6 +868,41 @@ test "a price that was passed over is offered once its dimension is centered" {
   expect after.contains("after 2.28 to 2.32 fits")
 }
 
+fn groove_for(at_least: units.Length?, at_most: units.Length?) -> Sheet {
+  play = samples.gap_named("Play", at_least, at_most)
+  Sheet { ..only("groove a b 2.2 +0.2/0, 2.1 to 2.3"), gaps: [play] }
+}
+
+test "a plan may cut the same parts after centering as before, and no others" {
+  expect screen_after(groove_for(none, 2.2), each("p", "2c1p")).contains("nothing to offer")
+
+  offered = screen_after(groove_for(2.3, none), "2c1p")
+  expect offered.contains("groove: a → b 2.30 ±0.10 2.40 ±0.10 0.00")
+  expect offered.contains("after 2.30 to 2.50 fits")
+}
+
+test "c moves the leeway with the size and says so, in the same step for undo" {
+  (before, after, shown) = each(
+    ("2.2 +0.2/0, 2.1 to 2.3", "2.3 0.1, 2.2 to 2.4", "2.30 ±0.10, with a leeway of 2.20 to 2.40"),
+    (
+      "2.2 +0.2/0, 2.1 to 2.25",
+      "2.3 0.1, 2.2 to 2.35",
+      "2.30 ±0.10, with a leeway of 2.20 to 2.35",
+    ),
+    (
+      "6 -0.01/-0.03, 5.9 to 6",
+      "5.98 0.01, 5.88 to 5.98",
+      "5.98 ±0.01, with a leeway of 5.88 to 5.98",
+    ),
+    ("10 0.1 +0.1/0=1, 9 to 11", "10 0.1 0.05=1, 9 to 11", "10.00 ±0.10"),
+  )
+  var app = App.new(only("groove a b {before}"))
+  expect type_into(edit app, "2c").contains("Centered at {shown}. Press u to undo.")
+  expect app.sheet() == only("groove a b {after}")
+  _ = type_into(edit app, "u")
+  expect app.sheet() == only("groove a b {before}")
+}
+
 test "a bought-in part is centered without a question, and stays bought in" {
   var app = App.new(Sheet { ..only("pin a b 6 -0.01/-0.03"), bought_in: [named("pin")] })
   expect type_into(edit app, "2c").contains("pin a b 5.98 ±0.01 bought in")
