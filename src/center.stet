@@ -20,17 +20,24 @@ spec fn ends(dimension: Dimension) -> (Int, Int) {
   (nominal + tolerance.lower.units, nominal + tolerance.upper.units)
 }
 
+// The smallest and largest parts that the leeway allows, or none if the size is fixed.
+spec fn allowed_ends(dimension: Dimension) -> (Int, Int)? {
+  (leeway, tolerance) = (try dimension.leeway, dimension.tolerance)
+  (leeway.smallest.units + tolerance.lower.units, leeway.largest.units + tolerance.upper.units)
+}
+
 // Whether the tolerance and those of all the prices are ± ones.
 pub spec fn is_centered(dimension: Dimension) -> Bool {
   dimension.tolerance.lower == -dimension.tolerance.upper
     and every offer in dimension.offers { offer.tolerance.lower == -offer.tolerance.upper }
 }
 
-// Whether it's the same dimension, with the same limits, and the same prices for the same widths.
+// Whether it's the same dimension, with the same limits, a leeway that allows the same parts, and
+// the same prices for the same widths.
 pub spec fn loses_nothing(before: Dimension, after: Dimension) -> Bool {
   (after.part, after.from, after.to) == (before.part, before.from, before.to)
-    and after.leeway == before.leeway
     and ends(after) == ends(before)
+    and allowed_ends(after) == allowed_ends(before)
     and after.offers.size == before.offers.size
     and every i in 0..before.offers.size {
       after.offers[i].price == before.offers[i].price
