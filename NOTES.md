@@ -1,9 +1,7 @@
 # Notes
 
 ## Open questions
-- Centering can put a size outside its leeway, as for 2.2 +0.2/0 with a leeway of 2.1 to 2.25. Rule 11
-  forbids that, and the ticket lets nothing else change, so `c` refuses and says why. Should the
-  leeway move with the size instead?
+None.
 
 ## Rules that must always hold
 1. If every part is within its tolerances, the gap is within the worst case that I was shown. Those
@@ -24,6 +22,7 @@
     verdict or estimate changes.
 14. Centering loses no price, and changes no price's amount or width.
 15. No Alt key closes a form, answers a question or changes the sheet.
+16. Centering leaves the smallest and largest parts that a dimension's leeway allows as they were.
 
 ## Other rules
 - Lengths have up to 6 decimals and are at most 1,000,000 mm either way. Prices have up to 2 decimals
@@ -79,8 +78,10 @@
   them or at one. Anything else is refused, in the form or in a file.
 - Centering is an edit by hand. It doesn't ask, even on a bought-in part, and what's spent follows
   from the new prices, even if that's over the budget. Prices that become alike are all kept.
-- Centering is refused whole, with the reason and nothing to undo, if the middle is outside the
-  leeway or beyond 1,000,000 mm, or if half of the tolerance's or a price's width takes 7 decimals.
+- Centering is refused whole, with the reason and nothing to undo, if the middle or an end of the
+  moved leeway is beyond 1,000,000 mm either way, or if half of the tolerance's or a price's width
+  takes 7 decimals.
+- A message at the foot takes a second row if it needs one, so that its figures are whole.
 - A plan changes only made-here dimensions in unflagged gaps' chains. Each may get a priced tolerance
   that's inside its present one, a size within its leeway, or both. Moving a size costs nothing.
 - Unlike a suggestion, a plan may move the middle of a gap that it doesn't cure out of its need.

@@ -176,7 +176,12 @@ pub fn App.center_dimension(edit self) {
   sheet.dimensions[@selected_dimension] = after
   places = sheet.places()
   size = length_text(after.nominal, places)
-  @change_to(sheet, "Centered at {size} {after.tolerance.text(places)}")
+  var description = "Centered at {size} {after.tolerance.text(places)}"
+  if after.leeway is some(leeway) and after.leeway != before.leeway {
+    description.add(", with a leeway of {leeway.text(places)}")
+  }
+
+  @change_to(sheet, description)
 }
 
 pub fn App.open_form(edit self, subject: Subject) { @form = Form.new(@sheet(), subject) }

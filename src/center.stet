@@ -2,14 +2,14 @@
 import ./analysis { Analysis }
 import ./chain
 import ./sheet { Dimension, Offer }
-import ./units { Length, Tolerance }
+import ./units { Leeway, Length, Mm, Tolerance }
 import ./worst_case
 
-pub table Refusal | reason: Str {
-  middle_too_fine | "its middle would take more than 6 decimals"
-  price_too_fine  | "a price's ± tolerance would take more than 6 decimals"
-  too_large       | "its middle is beyond 1000000 mm"
-  outside_leeway  | "its middle is outside its leeway"
+pub table Refusal  | reason: Str {
+  middle_too_fine  | "its middle would take more than 6 decimals"
+  price_too_fine   | "a price's ± tolerance would take more than 6 decimals"
+  too_large        | "its middle is beyond 1000000 mm"
+  leeway_too_large | "an end of its leeway would be beyond 1000000 mm"
 }
 
 // These are in nanometers.
@@ -45,14 +45,16 @@ pub spec fn loses_nothing(before: Dimension, after: Dimension) -> Bool {
     }
 }
 
-// Whether each width halves exactly, and the middle is within a kilometer and within any leeway.
+// Whether each width halves exactly, and the middle and any moved leeway are within a kilometer.
 pub spec fn can_center(dimension: Dimension) -> Bool {
   middle = (ends(dimension).0 + ends(dimension).1) / 2
+  shift = middle - dimension.nominal.units
   width(dimension.tolerance) % 2 == 0
     and (every offer in dimension.offers { width(offer.tolerance) % 2 == 0 })
     and -1_000_000_000_000 <= middle <= 1_000_000_000_000
     and if dimension.leeway is some(leeway) {
-      leeway.smallest.units <= middle <= leeway.largest.units
+      -1_000_000_000_000 <= leeway.smallest.units + shift
+        and leeway.largest.units + shift <= 1_000_000_000_000
     }
 }
 
@@ -67,6 +69,12 @@ fn centered_offer(offer: Offer) -> Offer {
   Offer { ..offer, tolerance: centered_tolerance(offer.tolerance) else fail Refusal.price_too_fine }
 }
 
+fn moved(leeway: Leeway, shift: Mm) -> Leeway {
+  smallest = Length.of(leeway.smallest + shift) else fail Refusal.leeway_too_large
+  largest = Length.of(leeway.largest + shift) else fail Refusal.leeway_too_large
+  Leeway { smallest, largest }
+}
+
 // Fails if a sheet couldn't hold the result exactly.
 pub fn centered(dimension: Dimension) -> Dimension {
   claim succeeds == can_center(dimension)
@@ -75,10 +83,9 @@ pub fn centered(dimension: Dimension) -> Dimension {
 
   tolerance = centered_tolerance(dimension.tolerance) else fail Refusal.middle_too_fine
   nominal = Length.of(dimension.smallest() + tolerance.upper) else fail Refusal.too_large
-  if not sheet.is_within(nominal, dimension.leeway) { fail Refusal.outside_leeway }
-
   offers = dimension.offers.map(offer => centered_offer(offer))
-  Dimension { ..dimension, nominal, tolerance, offers }
+  leeway = dimension.leeway.map(each => moved(each, nominal - dimension.nominal))
+  Dimension { ..dimension, nominal, tolerance, offers, leeway }
 }
 
 // The chains are found again after centering. No gap is flagged or unflagged by it, and each keeps

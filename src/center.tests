@@ -18,14 +18,22 @@ test "the size becomes the middle of the limits, and each tolerance keeps its wi
   expect centered(pin(before)) == pin(after)
 }
 
-test "a leeway stays as it is, and the middle may be at either end of it" {
-  expect centered(pin("2.2 +0.2/0, 2.1 to 2.3")) == pin("2.3 0.1, 2.1 to 2.3")
-  expect centered(pin("2.2 0/-0.2, 2.1 to 2.3")) == pin("2.1 0.1, 2.1 to 2.3")
+test "both ends of a leeway move as far as the size does" {
+  (before, after) = each(
+    ("2.2 +0.2/0, 2.1 to 2.3", "2.3 0.1, 2.2 to 2.4"),
+    ("2.2 0/-0.2, 2.1 to 2.3", "2.1 0.1, 2 to 2.2"),
+    ("2.2 +0.2/0, 2.1 to 2.299999", "2.3 0.1, 2.2 to 2.399999"),
+    ("2.2 0/-0.2, 2.100001 to 2.3", "2.1 0.1, 2.000001 to 2.2"),
+    ("2.2 +0.2/0, 2.2 to 2.2", "2.3 0.1, 2.3 to 2.3"),
+    ("0 +0.2/0, -1000000 to 999999.9", "0.1 0.1, -999999.9 to 1000000"),
+    ("0 0/-0.2, -999999.9 to 1000000", "-0.1 0.1, -1000000 to 999999.9"),
+  )
+  expect centered(pin(before)) == pin(after)
 }
 
-test "a middle that's outside the leeway is refused" {
-  sizes = each("2.2 +0.2/0, 2.1 to 2.299999", "2.2 0/-0.2, 2.100001 to 2.3")
-  expect centered(pin(sizes)) fails Refusal.outside_leeway
+test "a leeway that would pass a kilometer either way is refused" {
+  sizes = each("0 +0.2/0, 0 to 999999.900001", "0 0/-0.2, -999999.900001 to 0")
+  expect centered(pin(sizes)) fails Refusal.leeway_too_large
 }
 
 test "what's too fine or too large for a sheet is refused, and not rounded" {

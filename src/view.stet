@@ -12,6 +12,9 @@ import ./view/plan
 import ./view/question
 import ./view/suggestions
 
+// That's enough for the longest figures on 80 columns, and keeps a long name from filling the page.
+const max_notice_rows = 2
+
 // This runs again after every key, so the state may only change inside a handler.
 pub fn show(edit app: App) {
   // Only y answers a question with a yes.
@@ -32,7 +35,12 @@ pub fn show(edit app: App) {
   if ui.is_pressed(:char('q'), help: "quit") { ui.quit() }
 
   if app.save_problem is some(problem) { ui.text("NOT SAVED: {problem}", style: look.bad) }
-  if app.notice.is_empty() { ui.key_help() } else { ui.label(app.notice) }
+  if app.notice.is_empty() {
+    ui.key_help()
+  } else {
+    ui.column(height: :at_most(max_notice_rows), () => ui.text(app.notice))
+  }
+
   editor.show(edit app)
   help.show(edit app)
   question.show(edit app)

@@ -943,9 +943,16 @@ test "the message after centering has the size and tolerance in full" {
   expect screen.contains("Centered at {shown}. Press u to undo.")
 }
 
+test "the message has all of the longest leeway too" {
+  sizes = "-999999.999999 +999999.999998/-999999.999996, -999999.999999 to -999999.999998"
+  expect screen_after(only("pin a b {sizes}"), "2c").lines()[22..].join(" ")
+    == "Centered at -999999.999998 ±999999.999997, with a leeway of -999999.999998 to "
+      + "-999999.999997. Press u to undo."
+}
+
 test "a dimension that can't be centered is left alone, with the reason" {
   (sizes, reason) = each(
-    ("2.2 +0.2/0 +0.1/0=1, 2.1 to 2.25", "its middle is outside its leeway"),
+    ("999999 +0.2/0, 999999 to 1000000", "an end of its leeway would be beyond 1000000 mm"),
     ("1 +0.000001/0", "its middle would take more than 6 decimals"),
     ("1 +0.1/0 +0.000001/0=1", "a price's ± tolerance would take more than 6 decimals"),
     ("1000000 +1/0", "its middle is beyond 1000000 mm"),
