@@ -299,6 +299,20 @@ test "a price says if it's in use, or can't be reached by tightening" {
     .contains("±0.05 for 1.20 (outside these limits)")
 }
 
+// The prices in the details of the first dimension, on one line.
+fn listed_prices(screen: Str) -> List<Text> {
+  details = screen.cut_text("│Prices").1 else panic("the details are shown")
+  prices = details.cut_text("│Adds to").0.replace("│", " ").words().list().join(" ")
+  prices.split_text(", ").map(price => Text(price))
+}
+
+test "of several prices for the present tolerance, only the first of the lowest is in use" {
+  screen = screen_after(only("stem a b 10 0.05 0.05=0.90 0.05=0.20 0.05=0.20"), "2")
+  expect listed_prices(screen)
+    == ["±0.05 for 0.90 (not used)", "±0.05 for 0.20 (in use)", "±0.05 for 0.20 (not used)"]
+  expect screen.contains("Finer machining: 0.20,")
+}
+
 test "the largest, finest and most rigid sizes are shown in full" {
   (size, tolerance, need, expected) = each(
     ("1000000", "1000000", "-1000000\t1000000", "0.00 to 2000000.00"),
