@@ -299,11 +299,11 @@ test "a price says if it's in use, or can't be reached by tightening" {
     .contains("±0.05 for 1.20 (outside these limits)")
 }
 
-// The prices in the details of the first dimension, on one line.
+// The prices in a dimension's details, without the border or the scrollbar.
 fn listed_prices(screen: Str) -> List<Text> {
   details = screen.cut_text("│Prices").1 else panic("the details are shown")
-  prices = details.cut_text("│Adds to").0.replace("│", " ").words().list().join(" ")
-  prices.split_text(", ").map(price => Text(price))
+  words = details.cut_text("│Adds to").0.replace("│", " ").replace("┃", " ").words().list()
+  words.join(" ").split_text(", ").map(price => Text(price))
 }
 
 test "of several prices for the present tolerance, only the first of the lowest is in use" {
@@ -311,6 +311,24 @@ test "of several prices for the present tolerance, only the first of the lowest 
   expect listed_prices(screen)
     == ["±0.05 for 0.90 (not used)", "±0.05 for 0.20 (in use)", "±0.05 for 0.20 (not used)"]
   expect screen.contains("Finer machining: 0.20,")
+}
+
+test "the prices that are marked as in use come to what's spent" (drawn: List<(u8, u8)>) {
+  tolerances = ["0.05", "0.02", "+0.1/0"]
+  offers = drawn.first_items(6).map(((which, price)) => "{tolerances[which % 3]}={price % 3}")
+  screen = screen_after(only("stem a b 10 0.05 {offers.join(" ")}"), "2", (250, 24))
+  prices = listed_prices(screen)
+  in_use = prices.filter(price => price.ends_with("(in use)"))
+  spent = in_use.first()?.words().get(2) else "0.00"
+  expect in_use.size == min(prices.count(price => price.starts_with("±0.05")), 1)
+  expect screen.contains("Finer machining: {spent},")
+
+  // It's the first that's listed for that tolerance and amount, and the rest say that they aren't.
+  counted = prices.find_where(price => price.starts_with("±0.05 for {spent}"))
+  for at, price in prices {
+    expect price.ends_with("(in use)") == (at == counted)
+    expect price.ends_with("(not used)") == (price.starts_with("±0.05") and at != counted)
+  }
 }
 
 test "the largest, finest and most rigid sizes are shown in full" {
