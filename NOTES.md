@@ -23,6 +23,7 @@ None.
 14. Centering loses no price, and changes no price's amount or width.
 15. No Alt key closes a form, answers a question or changes the sheet.
 16. Centering leaves the smallest and largest parts that a dimension's leeway allows as they were.
+17. Of a dimension's prices, only the one that's counted in what's spent is marked as in use.
 
 ## Other rules
 - Lengths have up to 6 decimals and are at most 1,000,000 mm either way. Prices have up to 2 decimals

@@ -46,6 +46,18 @@ pub fn Dimension.price(self) -> Price {
   @price_of(@tolerance) else 0
 }
 
+// The position of the offer that's counted in what's spent, which is the first of equal ones.
+pub fn Dimension.offer_in_use(self) -> Size? {
+  claim (result is not none) == @offers.any(offer => offer.tolerance == @tolerance)
+  claim if result is some(at) {
+    @offers[at].tolerance == @tolerance
+      and @offers[at].price.units == cents_for(@offers, @tolerance)
+      and not @offers[..at].has(@offers[at])
+  }
+
+  @offers.find(Offer { tolerance: @tolerance, price: @price() })
+}
+
 // The sizes at which a gap works, including the limits themselves.
 pub data Need { at_least: Length?, at_most: Length? }
   where are_valid_limits(at_least, at_most), "a gap needs a limit, and its limits must be in order"

@@ -2,7 +2,7 @@
 import extra/term_ui as ui
 import ../analysis { Analysis }
 import ../app { App }
-import ../sheet { Dimension, Offer }
+import ../sheet { Dimension }
 import ../units { length_text }
 import ../worst_case { Limits }
 import ./look { Line, line }
@@ -75,7 +75,7 @@ fn detail_lines(analysis: Analysis, index: Size) -> List<Line> {
   prices = if analysis.sheet.is_bought_in(dimension.part) {
     "The part is bought in, so no suggestion alters it."
   } else {
-    listed(dimension.offers.map(offer => offer_text(dimension, offer, analysis.places)))
+    listed(offer_texts(dimension, analysis.places))
   }
 
   leeway = dimension.leeway.map(each => "    Leeway  {each.text(analysis.places)}") else ""
@@ -91,16 +91,22 @@ fn listed(items: [Text]) -> Text {
   if items.is_empty() { "none" } else { items.join(", ") }
 }
 
-fn offer_text(dimension: Dimension, offer: Offer, places: Size) -> Text {
-  remark = if offer.tolerance == dimension.tolerance {
-    " (in use)"
-  } else if offer.tolerance.is_finer_than(dimension.tolerance) {
-    ""
-  } else {
-    " (outside these limits)"
-  }
+fn offer_texts(dimension: Dimension, places: Size) -> List<Text> {
+  in_use = dimension.offer_in_use()
+  List.filled_by(dimension.offers.size, at => {
+    offer = dimension.offers[at]
+    remark = if at == in_use {
+      " (in use)"
+    } else if offer.tolerance == dimension.tolerance {
+      " (not used)"
+    } else if offer.tolerance.is_finer_than(dimension.tolerance) {
+      ""
+    } else {
+      " (outside these limits)"
+    }
 
-  "{offer.tolerance.text(places)} for {offer.price}{remark}"
+    "{offer.tolerance.text(places)} for {offer.price}{remark}"
+  })
 }
 
 fn gaps_crossing(analysis: Analysis, index: Size, adds: Bool) -> Text {
