@@ -1,9 +1,11 @@
 // A Session runs the view with no terminal.
 import random
+import extra/tui
 import ./samples {
   dimension, dimensions, gap, lopsided_stem, named, one_sided_groove, stem_and_cap, stem_and_seals,
   steam_valve, stem_under_cap, valve_with_leeway,
 }
+import ./sheet { Dimension, Gap }
 import ./units
 
 const clear = "\x15"
@@ -1013,4 +1015,82 @@ test "c is at the foot of the dimensions page with the other keys, and in the he
   expect valve_after("2").lines()[23]
     == "a add e edit d delete b bought in c center m budget u undo ? help q quit"
   expect valve_after("?").contains("b mark a part as bought in, or not c center a tolerance")
+}
+
+// The screen's rows as they're spaced, without the panels' sides and scrollbars.
+fn spaced_rows(sheet: Sheet, keys: Str, size: (Int, Int) = (80, 24)) -> List<Text> {
+  var app = App.new(sheet), session = ui.Session.new(size)
+  session.send_keys(keys)
+  frame = session.render((edit provider) => with ui.View = edit provider { show(edit app) })
+  frame.text().lines().map(row => row.replace("│", "").replace("┃", ""))
+}
+
+// Each piece of a row that two spaces set apart, with the columns at which it starts and ends.
+fn pieces_of(row: Str) -> List<(Text, Size, Size)> {
+  var pieces = List<(Text, Size, Size)>(), column: Size = 0
+  for piece in row.split_text("  ") {
+    end = column + tui.display_width(piece)
+    if not piece.is_blank() {
+      pieces.push((piece.trim(), end - tui.display_width(piece.trim_start()), end))
+    }
+
+    column = end + 2
+  }
+
+  pieces
+}
+
+// All that's under a heading, in the table whose first heading is `first`.
+fn under(rows: [Text], first: Str, heading: Str) -> List<Text> {
+  top = rows.find_last_where(row => row.starts_with(first)) else return []
+  (_, start, end) = pieces_of(rows[top]).first_where(piece => piece.0 == heading) else return []
+  var found = List<Text>()
+  for row in rows[top + 1..] {
+    if row.is_blank() or row.starts_with("╰") or row.starts_with("Flagged") { break }
+    for (text, from, to) in pieces_of(row) {
+      if from < end and start < to { found.push(text) }
+    }
+  }
+
+  found
+}
+
+fn between(part: Str, from: Str, to: Str, sizes: Str) -> Dimension {
+  Dimension { ..dimension("pin a b {sizes}"), part: named(part), from: named(from), to: named(to) }
+}
+
+const bonnet_name = "bonnet: upper gasket face → packing nut shoulder"
+
+fn bonnet_and_stem() -> Sheet {
+  (face, shoulder, seat) = ("upper gasket face", "packing nut shoulder", "knob seat")
+  Sheet {
+    dimensions: [
+      between("bonnet", face, shoulder, "12 +0.125/-0.05 +0.025/-0.01=1.50"),
+      between("stem", face, seat, "12.5 0.1"),
+    ],
+    gaps: [Gap { ..gap(shoulder, seat, 0.35, 0.65), name: named("Knob clearance") }],
+  }
+}
+
+test "beside a long name, a chain's figures are under their headings" {
+  rows = spaced_rows(bonnet_and_stem(), "")
+  expect under(rows, "Chain", "Share") == ["47%", "53%"]
+  expect under(rows, "Chain", "Est.") == ["~43%", "~57%"]
+  expect under(rows, "Chain", "Chain").join(" ")
+    == "- {bonnet_name} + stem: upper gasket face → knob seat"
+}
+
+test "beside a long name, a new tolerance and its cost are under their headings" {
+  (key, after) = each(("s", "+0.025/-0.010"), ("p", "12.000 +0.025/-0.010"))
+  rows = spaced_rows(bonnet_and_stem(), key)
+  expect under(rows, "Dimension", "After") == [after]
+    and under(rows, "Dimension", "Cost") == ["1.50"]
+  expect under(rows, "Dimension", "Dimension").join(" ") == bonnet_name
+}
+
+test "a long tolerance doesn't split the words bought in" {
+  var sheet = steam_valve()
+  sheet.dimensions[1].tolerance = samples.tolerance("+0.015/-0.025")
+  marked = spaced_rows(sheet, "").filter(row => row.contains("bought in"))
+  expect marked.map(row => Text(row.cut(':').0)) == ["+ gasket", "- seal"]
 }
