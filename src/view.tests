@@ -1094,3 +1094,65 @@ test "a long tolerance doesn't split the words bought in" {
   marked = spaced_rows(sheet, "").filter(row => row.contains("bought in"))
   expect marked.map(row => Text(row.cut(':').0)) == ["+ gasket", "- seal"]
 }
+
+// The first `length` characters of a name that has short, long and wide words.
+fn name_of_length(length: Size) -> Text {
+  words =
+    "upper gasket 弁座 face of the packing-nut shoulderwithoutanyspacesinitatallfortoolong lid"
+  words.char_list()[..length].map(c => "{c}").join("")
+}
+
+// A part and a gap of this name, whose chain has a bought-in part too.
+fn sheet_naming(name: Str, sizes: Str, need: Str) -> Sheet {
+  Sheet {
+    dimensions: [between(name, "a", "b", sizes), dimension("seal b c 0 0")],
+    gaps: [Gap { ..gap("a", "c", units.read_length(need), none), name: named(name) }],
+    bought_in: [named("seal")],
+  }
+}
+
+fn without_spaces(texts: [Text]) -> Text { texts.join("").replace(" ", "") }
+
+test "under each heading is just what a very wide screen has there, whatever the names' length" {
+  (key, names, headings) = each(
+    ("", "Chain", "Size,Tol.,Share,Est."),
+    ("s", "Dimension", "Now,After,Cost"),
+    ("p", "Dimension", "Now,After,Cost"),
+    ("s", "Gaps on these parts", "Worst case,Verdict,Est. misses"),
+    ("p", "Gap", "Worst case,Verdict,Est. misses"),
+  )
+  (sizes, need) = each(("1 0.1 0.05=1", "0.95"), ("120.5 +0.125/-0.05 +0.025/-0.01=1200", "120.49"))
+  for length in 1..=80 {
+    sheet = sheet_naming(name_of_length(length), sizes, need)
+    (rows, wide) = (spaced_rows(sheet, key, (80, 36)), spaced_rows(sheet, key, (300, 36)))
+    for heading in headings.split(',') {
+      figures = under(wide, names, heading)
+      expect not figures.is_empty() and under(rows, names, heading) == figures
+    }
+
+    expect without_spaces(under(rows, names, names)) == without_spaces(under(wide, names, names))
+    expect rows.any(row => row.contains("bought in")) == (names == "Chain")
+  }
+}
+
+test "a table that just fits is left as it is" {
+  part = "x".repeat(30)
+  expect spaced_rows(sheet_naming(part, "1 0.1", "0"), "")[11..14].map(row => Text(row.trim())) == [
+    "Chain                                    Size  Tol.   Share   Est.",
+    "+ {part}: a → b  1.00  ±0.10   100%  ~100%",
+    "+ seal: b → c                            0.00  ±0.00     0%    ~0%  bought in",
+  ]
+}
+
+test "figures that leave no room for names are still all there, and so are the names" {
+  (now, after) = ("+999999.999999/-999999.999998", "+999999.999998/-999999.999997")
+  name = name_of_length(40)
+  sheet = sheet_naming(name, "999999.999999 {now} {after}=1000000000", "0.000002")
+  (key, figures) = each(
+    ("", "999999.999999 {now} 100% ~100%"),
+    ("s", "{now} {after} 1000000000.00 0.000002 to 1999999.999997 fits"),
+    ("p", "999999.999999 {now} {after} 1000000000.00 0.000002 to 1999999.999997 fits"),
+  )
+  shown = without_spaces(spaced_rows(sheet, key, (each(40, 80), 60)))
+  for word in "{name} {figures}".words() { expect shown.contains(word) }
+}
