@@ -32,6 +32,9 @@ None.
   and at least two.
 - If the table of gaps has too little room for their names, it leaves out the needs, which are in
   the details too, and then the estimated misses.
+- In the tables of a gap's details, a suggestion's details and the plan, each figure is whole and
+  under its heading. A name that has too little room continues below, in its own column. If the
+  figures leave it fewer than 8 columns, it has a line of its own above them, and they may wrap.
 - Names ignore case and extra spaces. Surface names are shared by all parts. Names that only look
   alike, as with an invisible character or another kind of hyphen, are different names.
 - A tolerance that could be read in two ways is refused, such as `+0.05` or `0.05/0.02`.

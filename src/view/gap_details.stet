@@ -13,7 +13,8 @@ const min_gauge_width = 12
 pub fn lines(analysis: Analysis, index: Size, width: Size) -> List<Line> {
   gap = analysis.sheet.gaps[index]
   match analysis.findings[index] {
-    :one(links) => figure_lines(analysis, links, gap.need, width) + chain_lines(analysis, links)
+    :one(links) =>
+      figure_lines(analysis, links, gap.need, width) + chain_lines(analysis, links, width)
     :missing => [
       line("No chain of dimensions joins these surfaces.", look.flagged),
       line("Add the missing dimension, or give surfaces that touch the same name."),
@@ -47,8 +48,7 @@ fn figure_lines(analysis: Analysis, links: [Link], need: Need, width: Size) -> L
     line(labels[2].pad_end(label_width), look.estimated),
   ]
 
-  // One column is left for a scrollbar.
-  room = width - label_width - 1
+  room = width - label_width
   if room >= min_gauge_width {
     bars = gauge.bars(figures, need, room)
     for at, bar in [bars.need, bars.worst_case, bars.estimate] { lines[at] += bar }
@@ -63,7 +63,7 @@ fn figure_lines(analysis: Analysis, links: [Link], need: Need, width: Size) -> L
   lines + [line("")]
 }
 
-fn chain_lines(analysis: Analysis, links: [Link]) -> List<Line> {
+fn chain_lines(analysis: Analysis, links: [Link], width: Size) -> List<Line> {
   (sheet, places) = (analysis.sheet, analysis.places)
   spread = links.sum(link => sheet.dimensions[link.index].tolerance.width())
   variance = links.sum(link => estimate.variance(sheet.dimensions[link.index]))
@@ -79,7 +79,8 @@ fn chain_lines(analysis: Analysis, links: [Link]) -> List<Line> {
     ]
   })
 
-  look.table_lines(["Chain", "Size", "Tol.", "Share", "Est.", ""], rows, right_aligned: [1, 3, 4])
+  titles = ["Chain", "Size", "Tol.", "Share", "Est.", ""]
+  look.table_lines(titles, rows, width, right_aligned: [1, 3, 4])
 }
 
 fn link_text(analysis: Analysis, link: Link) -> Text {

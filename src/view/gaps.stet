@@ -19,9 +19,6 @@ table Column | title: Str {
 // A name that's longer than this may have to wrap.
 const min_name_width = 16
 
-// In less room than this, a wrapped name would take up the whole table, so it's cut off.
-const min_wrap_width = 8
-
 const welcome = """
   There are no gaps yet. A gap is the room that the assembly needs between two surfaces.
 
@@ -72,7 +69,7 @@ fn gap_table(analysis: Analysis, selected: Size, width: Int) -> Size {
 
   ui.table_list("gaps", columns, analysis.findings.size, selected, height: :fit, (row, at) => {
     (text, style) = cell(analysis, row, shown[at])
-    wraps = shown[at] is :gap and name_width >= min_wrap_width
+    wraps = shown[at] is :gap and name_width >= look.min_wrap_width
     if wraps { ui.text(text, style: style) } else { ui.label(text, style: style) }
   })
 }

@@ -1,5 +1,4 @@
 // The styles, wording and panels that the pages share.
-import unicode
 import extra/term_ui as ui
 import extra/tui { Run, Style }
 import ../sheet { Dimension, Need }
@@ -43,18 +42,51 @@ pub fn line(take text: Text, style: Style = plain) -> Line { [Run { text, style 
 
 pub fn cell(take text: Text, style: Style = plain) -> Run { Run { text, style } }
 
-// Lines up the cells below a heading. Each row has a cell for each title.
-pub fn table_lines(titles: [Str], rows: [List<Run>], right_aligned: [Int] = []) -> List<Line> {
-  var lines = [titles.map(title => cell(title, muted))] + rows
-  for column in 0..titles.size {
-    width = lines.map(row => unicode.display_width(row[column].text)).max()
-      else panic("there's a heading")
-    for edit row in lines {
-      edit text = row[column].text
-      padding = " ".repeat(width - unicode.display_width(text))
-      text = if right_aligned.has(column) { padding + text } else { text + padding }
-      if column + 1 < titles.size { text.add("  ") }
+const column_gap = "  "
+
+// In less room than this, a wrapped name would take up the whole table.
+pub const min_wrap_width = 8
+
+// Lines up the cells below a heading. Each row has a cell for each title, and the first is a name.
+// Only names give way to fit the width: they wrap in their column, or else go above their figures.
+pub fn table_lines(
+  titles: [Str],
+  rows: [List<Run>],
+  width: Size,
+  right_aligned: [Int] = [],
+) -> List<Line> {
+  all_rows = [titles.map(title => cell(title, muted))] + rows
+  needs = List.filled_by(titles.size, at => all_rows.map(row => tui.display_width(row[at].text)))
+  widths = needs.map(column => column.max() else panic("there's a heading"))
+
+  // An empty column at the end takes no room.
+  last = widths.find_last_where(each => each > 0) else panic("there's a heading")
+  name_width = min(widths[0], width - widths[1..=last].sum(each => column_gap.size + each))
+  var lines = List<Line>()
+  for at, row in take all_rows {
+    var cells = row, rest_of_name = List<Line>()
+    for column in 1..titles.size {
+      edit text = cells[column].text
+      padding = " ".repeat(widths[column] - needs[column][at])
+      if right_aligned.has(column) { text.insert(0, padding) } else { text.add(padding) }
     }
+
+    if name_width < min(widths[0], min_wrap_width) {
+      name = replace(edit cells[0].text, "")
+      if not name.is_empty() { lines.push(line(name, cells[0].style)) }
+    } else if needs[0][at] > name_width {
+      rest_of_name = tui.wrap(cells[..1], name_width)
+      start = rest_of_name.remove(0).map(run => run.text).join("").trim_end()
+
+      // A single character of many parts can be wider than the column.
+      cells[0].text = start + " ".repeat(max(name_width - tui.display_width(start), 0))
+    } else {
+      cells[0].text.add(" ".repeat(name_width - needs[0][at]))
+    }
+
+    for edit each in cells[..titles.size - 1] { each.text.add(column_gap) }
+    lines.push(cells)
+    lines.append(rest_of_name)
   }
 
   lines
@@ -66,7 +98,8 @@ pub fn details(title: Str, row: Size, revision: Size, lines_for_width: fn(Size) 
   ui.component(
     "{title} {row} {revision}",
     () => ui.panel(title, () => ui.with_size((columns, _) => {
-      lines = lines_for_width(columns)
+      // The list keeps one column for its scrollbar, even while that isn't shown.
+      lines = lines_for_width(max(columns - 1, 0))
       ui.scroll_list("details", lines.size, at => ui.styled_text(lines[at]))
     })),
   )

@@ -15,22 +15,22 @@ pub fn show(edit app: App) {
   proposal = app.proposal else return
   keys.list_escape("back")
 
-  look.details("Plan for the whole assembly", 0, app.revision, _ => {
-    lines(app.analysis.value, proposal.value)
+  look.details("Plan for the whole assembly", 0, app.revision, width => {
+    lines(app.analysis.value, proposal.value, width)
   })
 
   if proposal.plan is not none and ui.is_pressed(:enter, help: "accept") { app.accept_plan() }
 }
 
-fn lines(analysis: Analysis, proposal: Proposal) -> List<Line> {
+fn lines(analysis: Analysis, proposal: Proposal, width: Size) -> List<Line> {
   after = proposal.plan?.sheet else analysis.sheet
   (effects, harms) = (analysis.every_effect(after), harm.between(analysis, after))
   unused = report.unused_lines(analysis, every_link(analysis))
   summary_lines(proposal, effects.size, report.mark_for(harms))
     + [line("")]
     + report.harm_lines(analysis, harms)
-    + change_lines(analysis, after)
-    + report.effect_lines(analysis, "Gap", effects)
+    + change_lines(analysis, after, width)
+    + report.effect_lines(analysis, "Gap", effects, width)
     + (if unused.is_empty() { unused } else { [line("")] + unused })
 }
 
@@ -61,7 +61,7 @@ fn why_none(proposal: Proposal) -> Text {
   "No plan{found} makes more gaps fit{limit}."
 }
 
-fn change_lines(analysis: Analysis, changed: Sheet) -> List<Line> {
+fn change_lines(analysis: Analysis, changed: Sheet, width: Size) -> List<Line> {
   var rows = List<Line>()
   for at, before in analysis.sheet.dimensions {
     after = changed.dimensions[at]
@@ -75,7 +75,8 @@ fn change_lines(analysis: Analysis, changed: Sheet) -> List<Line> {
   }
 
   if rows.is_empty() { return [] }
-  look.table_lines(["Dimension", "Now", "After", "Cost"], rows, right_aligned: [3]) + [line("")]
+  look.table_lines(["Dimension", "Now", "After", "Cost"], rows, width, right_aligned: [3])
+    + [line("")]
 }
 
 fn size_text(dimension: Dimension, places: Size) -> Text {

@@ -47,7 +47,7 @@ fn harm_line(gap: Gap, harm: Harm) -> Line {
 }
 
 // A table of these effects, and then the names of the flagged gaps.
-pub fn effect_lines(analysis: Analysis, title: Str, effects: [Effect]) -> List<Line> {
+pub fn effect_lines(analysis: Analysis, title: Str, effects: [Effect], width: Size) -> List<Line> {
   var rows = List<Line>()
   for effect in effects {
     gap = analysis.sheet.gaps[effect.gap]
@@ -60,7 +60,7 @@ pub fn effect_lines(analysis: Analysis, title: Str, effects: [Effect]) -> List<L
     }
   }
 
-  var lines = look.table_lines([title, "", "Worst case", "Verdict", "Est. misses"], rows)
+  var lines = look.table_lines([title, "", "Worst case", "Verdict", "Est. misses"], rows, width)
   flagged = analysis.flagged().map(gap => analysis.sheet.gaps[gap].name.spelling)
   if not flagged.is_empty() {
     lines.push(line("Flagged, so the effect is unknown: {flagged.join(", ")}", look.flagged))

@@ -64,11 +64,11 @@ pub fn show(edit app: App, screen_rows: Size) {
 
   changes = advice.suggestions[app.selected_suggestion].changes
   has_panel = not unused.is_empty() and screen_rows >= min_rows_for_panel
-  look.details("What it does", app.selected_suggestion, app.revision, _ => {
+  look.details("What it does", app.selected_suggestion, app.revision, width => {
     report.harm_lines(analysis.value, harms_of(analysis.value, changes))
-      + change_lines(analysis.value, changes)
+      + change_lines(analysis.value, changes, width)
       + [line("")]
-      + effect_lines(analysis.value, changes)
+      + effect_lines(analysis.value, changes, width)
       + (if has_panel { List<Line>() } else { unused })
   })
 
@@ -142,7 +142,7 @@ fn show_mark(id: Str, analysis: Analysis, changes: [Change]) {
   })
 }
 
-fn change_lines(analysis: Analysis, changes: [Change]) -> List<Line> {
+fn change_lines(analysis: Analysis, changes: [Change], width: Size) -> List<Line> {
   rows: List<Line> = changes.map(change => {
     dimension = analysis.sheet.dimensions[change.index]
     price = dimension.price_of(change.tolerance) else panic("a suggested tolerance has a price")
@@ -154,10 +154,10 @@ fn change_lines(analysis: Analysis, changes: [Change]) -> List<Line> {
     ]
   })
 
-  look.table_lines(["Dimension", "Now", "After", "Cost"], rows, right_aligned: [3])
+  look.table_lines(["Dimension", "Now", "After", "Cost"], rows, width, right_aligned: [3])
 }
 
-fn effect_lines(analysis: Analysis, changes: [Change]) -> List<Line> {
+fn effect_lines(analysis: Analysis, changes: [Change], width: Size) -> List<Line> {
   effects = analysis.effects(changes) catch _ { panic("a suggestion can be applied") }
-  report.effect_lines(analysis, "Gaps on these parts", effects)
+  report.effect_lines(analysis, "Gaps on these parts", effects, width)
 }
