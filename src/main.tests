@@ -61,6 +61,18 @@ test "a file with a wrong leeway is refused with the reason, and left alone" {
   expect Log.lines.any(line => line.contains(reason))
 }
 
+test "a file with a misspelled field is refused with that field's name, and left alone" {
+  run_as_written()
+  (before, some(after)) = steam_valve_json.utf8_lossy().cut_text("offers") else panic("it has some")
+  (contents, field) = each(
+    (Text(`{"dimensions":[],"gaps":[],"budgit":3}`), "budgit"),
+    ("{before}ofers{after}", "dimensions[0].ofers"),
+  )
+  Fs.files["valve.json"] = copy contents.bytes
+  expect main() == 1 and Fs.files["valve.json"] == contents
+  expect Log.lines.any(line => line.contains(field) and line.contains("may be misspelled"))
+}
+
 fn saved_gap_count() -> Size { sheet_file.open("valve.json").1.gaps.size }
 
 test "a change that's typed just before quitting is saved" {
