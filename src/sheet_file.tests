@@ -30,6 +30,46 @@ test "a file that breaks a rule is refused" {
   expect open("valve.json") fails json.Error { .. }
 }
 
+fn refusal_of(contents: Str) -> Text {
+  Fs.files["valve.json"] = copy contents.bytes
+  _ = open("valve.json") catch e { return "{e}" }
+  panic("it was opened")
+}
+
+test "whichever field is misspelled, the message names it and gives its line" {
+  lines = to_json(valve_with_leeway()).lines().map(line => Text(line))
+  for at, line in lines {
+    (start, some(rest)) = line.cut_text(`":`) else continue
+    var misspelled = copy lines
+    misspelled[at] = "{start}z\":{rest}"
+    message = refusal_of(misspelled.join("\n"))
+    expect message.contains("{start.trim().trim_prefix(`"`)}z\"")
+    expect message.contains("line {at + 1},") and message.contains("may be misspelled")
+  }
+}
+
+test "a field's name is shown with its control characters escaped" {
+  (name, shown) = each(
+    (`a\u001b[2Jb`, `a\u001b[2Jb`),
+    (`a\nb`, `a\nb`),
+    ("a\u{7f}b", `a\u007fb`),
+    ("a\u{9b}b", `a\u{9b}b`),
+    ("a\u{202e}b", `a\u{202e}b`),
+    (`\ud800`, `\ud800`),
+    ("budgét", "budgét"),
+    ("*", "*"),
+    ("", ""),
+  )
+  message = refusal_of("\{\"{name}\": 3}")
+  expect message.contains("\"{shown}\"") and message.contains("may be misspelled")
+  for c in message.chars { expect not c.is_unsafe_to_print() }
+}
+
+test "other mistakes in a file aren't put down to spelling" {
+  expect refusal_of(`{"budget": "x"}`) == `"budget": must be a number`
+  expect refusal_of(`{"gaps": [{}]}`) == `"gaps[0].name": is needed`
+}
+
 test "a leeway is saved, and a sheet from before there were any has none" {
   Fs.files["valve.json"] = copy steam_valve_json
   var (file, older) = open("valve.json")
