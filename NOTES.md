@@ -105,6 +105,8 @@ None.
   may exist. The page opens within five seconds.
 - Undo goes back to the start of the session. Deleting doesn't ask first.
 - A file that isn't a valid sheet is refused and left alone. A new one is created at the first change.
+- If it has a field that isn't known, the message names the first, with its path and line, and says
+  that it may be misspelled. Control characters are escaped, and a name is cut short at 100 bytes.
 - A save that fails is shown, and tried again every 5 seconds. A file that something else has changed
   isn't overwritten. If the sheet is still unsaved on quitting, it's printed, and the exit code
   is 1. It goes to no second file.

@@ -1,6 +1,7 @@
 // Keeps a sheet in a JSON file, without overwriting what anyone else has put there.
 import io
 import json
+import system
 import ./sheet { Sheet }
 
 // How long to wait for another copy of the program that's saving the same file.
@@ -16,6 +17,38 @@ ChangedElsewhere is Shown {
   fn text(self) -> LogLine { "something else has changed the file" }
 }
 
+// `path` ends in the field's name, as in dimensions[0].ofers.
+pub data UnknownField { path: Text, line: Size? }
+
+UnknownField is Shown {
+  fn text(self) -> LogLine {
+    place = @line.map(line => "on line {line}, ") else ""
+    field = system.unquoted_line("{place}the field \"{@path}\"")
+    "{field} isn't known. It may be misspelled, or a newer version may have saved it"
+  }
+}
+
+// The library's own message hides an unknown field's name, so that failure is put in our words.
+fn decode(contents: [u8]) -> Sheet {
+  json.decode_saved<Sheet>(contents) catch e {
+    if not "{e.reason}".starts_with("isn't known") { fail e }
+    fail located_field(contents) else UnknownField { path: e.path, line: none }
+  }
+}
+
+// Only the strict reader says where an unknown field is. It may stop sooner, for another reason.
+fn located_field(contents: [u8]) -> UnknownField? {
+  // The reader keeps a name's escapes, but would lose a DEL, which JSON allows without one.
+  escaped = contents.replace("\x7f", `\u007f`)
+  _ = json.decode_strict<Sheet>(escaped) catch e {
+    if not "{e.reason}".contains("isn't allowed here") { return none }
+    name_end = try escaped[..try e.offset].find_last('"')
+    return UnknownField { path: e.path, line: escaped[..name_end].count(byte => byte == '\n') + 1 }
+  }
+
+  none
+}
+
 // A file that's missing is an empty sheet, and is only created by the first save.
 pub fn open(path: Path) -> (SheetFile, Sheet) {
   claim never uses files except [io.read]
@@ -24,7 +57,7 @@ pub fn open(path: Path) -> (SheetFile, Sheet) {
     return (SheetFile { path, ours: [] }, Sheet {})
   }
 
-  sheet = json.decode_saved<Sheet>(contents)
+  sheet = decode(contents)
   (SheetFile { path, ours: [contents] }, sheet)
 }
 

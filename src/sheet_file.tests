@@ -24,10 +24,14 @@ test "a file that breaks a rule is refused" {
     (`"to": "body face"`, `"to": "SEAT"`),
     (`"part": "body"`, `"part": " "`),
     (`{"at_least": 0.1}`, `{}`),
-    (`"bought_in"`, `"bought"`),
   )
   Fs.files["valve.json"] = steam_valve_json.replace(right, wrong)
   expect open("valve.json") fails json.Error { .. }
+}
+
+test "a file with a field that isn't known is refused" {
+  Fs.files["valve.json"] = steam_valve_json.replace(`"bought_in"`, `"bought"`)
+  expect open("valve.json") fails UnknownField { path: "bought", line: some(24) }
 }
 
 fn refusal_of(contents: Str) -> Text {
@@ -53,8 +57,8 @@ test "a field's name is shown with its control characters escaped" {
     (`a\u001b[2Jb`, `a\u001b[2Jb`),
     (`a\nb`, `a\nb`),
     ("a\u{7f}b", `a\u007fb`),
-    ("a\u{9b}b", `a\u{9b}b`),
-    ("a\u{202e}b", `a\u{202e}b`),
+    ("a\u{9b}b", `a\xc2\x9bb`),
+    ("a\u{202e}b", `a\xe2\x80\xaeb`),
     (`\ud800`, `\ud800`),
     ("budgét", "budgét"),
     ("*", "*"),
