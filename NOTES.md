@@ -6,24 +6,25 @@ None.
 ## Rules that must always hold
 1. If every part is within its tolerances, the gap is within the worst case that I was shown. Those
    limits are exact, and never rounded.
-2. An estimate never changes a worst-case limit or a verdict, and is never shown as one.
+2. An estimate never changes a worst-case limit or a verdict, and is never shown as one. That goes
+   for a warning that rests on an estimate too, which is shown as an estimate.
 3. A gap with no chain, or with competing chains, is flagged and gets no numbers.
 4. A suggestion or a plan never alters a bought-in part, whatever leeway or prices it has.
 5. A suggestion or a plan never takes me over my budget, or further over it.
 6. Before I accept a suggestion, I can see what it does to every gap that shares its parts.
 7. What I've entered is never lost or overwritten without my being told.
 8. No suggestion or plan that harms a gap is accepted until I've been warned and have pressed `y`.
-9. A warning that rests on an estimate is shown as an estimate, and changes no limit or verdict.
-10. Editing a dimension never takes it from bought in to made here without my being asked.
-11. A size is never outside its leeway, and a plan never changes a size that has none.
-12. After a plan, no unflagged gap's worst case is further outside its need at either end, and each
+9. Editing a dimension never takes it from bought in to made here without my being asked.
+10. A size is never outside its leeway, and a plan never changes a size that has none.
+11. After a plan, no unflagged gap's worst case is further outside its need at either end, and each
     is exactly what I was shown.
-13. Centering leaves a dimension's smallest and largest sizes as they were, so no gap's worst case,
-    verdict or estimate changes.
-14. Centering loses no price, and changes no price's amount or width.
-15. No Alt key closes a form, answers a question or changes the sheet.
-16. Centering leaves the smallest and largest parts that a dimension's leeway allows as they were.
-17. Of a dimension's prices, only the one that's counted in what's spent is marked as in use.
+12. Centering keeps a dimension's smallest and largest sizes, so no gap's worst case, verdict or
+    estimate changes. It also keeps the smallest and largest parts that its leeway allows, and every
+    price with its amount and its width.
+13. No Alt key closes a form, answers a question or changes the sheet, with one limit that's settled.
+    A few terminals send Alt with the keypad's blank 5 so that it's read as Esc. That closes a form
+    or says no, as Esc does.
+14. Of a dimension's prices, only the one that's counted in what's spent is marked as in use.
 
 ## Other rules
 - Lengths have up to 6 decimals and are at most 1,000,000 mm either way. Prices have up to 2 decimals
