@@ -40,6 +40,9 @@ pub fn dimension(line: Str) -> Dimension {
 
 pub fn dimensions(lines: [Str]) -> List<Dimension> { lines.map(line => dimension(line)) }
 
+// A sheet with just this dimension.
+pub fn only(line: Str) -> Sheet { Sheet { dimensions: [dimension(line)] } }
+
 pub fn gap(from: Str, to: Str, at_least: Length?, at_most: Length?) -> Gap {
   Gap {
     name: named("{from} to {to}"),

@@ -1,43 +1,14 @@
-// A Session runs the view with no terminal.
 import random
 import extra/tui
+import ./keyboard { alt, backspace, clear, down, left, page_down, right, to_start }
 import ./samples {
-  dimension, dimensions, gap, lopsided_stem, named, one_sided_groove, stem_and_cap, stem_and_seals,
-  steam_valve, stem_under_cap, valve_with_leeway,
+  dimension, dimensions, gap, lopsided_stem, named, one_sided_groove, only, stem_and_cap,
+  stem_and_seals, steam_valve, stem_under_cap, valve_with_leeway,
 }
 import ./sheet { Dimension, Gap }
 import ./units
-
-const clear = "\x15"
-const down = "\x1b[B"
-const page_down = "\x1b[6~"
-
-// Esc by itself, since `type_into` pauses at a NUL. With no pause, it's part of an Alt key.
-const escape = "\x1b\x00"
-
-// Types the keys, and returns the screen's rows with each run of spaces made into one.
-fn type_into(edit app: App, keys: Str, size: (Int, Int) = (80, 24)) -> Text {
-  var session = ui.Session.new(size)
-  for burst in keys.split('\x00') {
-    session.send_keys(burst)
-    pause(edit session, edit app)
-  }
-
-  frame = session.render((edit provider) => with ui.View = edit provider { show(edit app) })
-  frame.text().lines().map(line => line.words().list().join(" ")).join("\n")
-}
-
-// Handles the keys that were sent, and waits for long enough that an Esc at their end counts.
-fn pause(edit session: ui.Session, edit app: App) {
-  _ = session.render((edit provider) => with ui.View = edit provider { show(edit app) })
-  if not app.has_pending_escape { return }
-  session.advance(keys.escape_delay)
-  _ = session.render((edit provider) => with ui.View = edit provider { show(edit app) })
-}
-
-fn valve_after(keys: Str) -> Text {
-  var app = App.new(steam_valve())
-  type_into(edit app, keys)
+import ./view/driver {
+  escape, frame_after, pause, screen_after, send, spaced_rows, type_into, valve_after,
 }
 
 test "each gap has its worst case and its estimate, or else just a flag" {
@@ -114,15 +85,15 @@ test "letters in a form aren't shortcuts, and Esc discards them" {
 }
 
 test "Alt keys move and delete by words in a form" {
-  (alt_keys, left) = each(
-    ("\x1bbX", "one Xtwo"),
-    ("\x1b\x1b[DX", "one Xtwo"),
-    ("\x01\x1bfX", "oneX two"),
-    ("\x01\x1b[1;3CX", "oneX two"),
-    ("\x01\x1bdX", "X two"),
-    ("\x1b\x7fX", "one X"),
+  (pressed, field) = each(
+    (alt("b"), "one Xtwo"),
+    (alt(left), "one Xtwo"),
+    (to_start + alt("f"), "oneX two"),
+    (to_start + "\x1b[1;3C", "oneX two"),  // That's how some terminals send Alt-→.
+    (to_start + alt("d"), "X two"),
+    (alt(backspace), "one X"),
   )
-  expect valve_after("2aone two{alt_keys}").contains("Part {left} new part")
+  expect valve_after("2aone two{pressed}X").contains("Part {field} new part")
 }
 
 test "Esc leaves the suggestions or the plan open while another page is in front" {
@@ -244,7 +215,7 @@ test "it says why a gap needs no suggestions, or can have none" {
 test "no keys cause a panic, and undoing them all restores the sheet" (choices: List<u8>) {
   var app = App.new(steam_valve()), session = ui.Session.new((80, 24))
   for choice in choices.first_items(40) {
-    pause(edit session, edit app)
+    _ = pause(edit session, edit app)
     events = session.active_events() + [:key(:escape, :plain)]
     session.send_event(events[choice % events.size])
   }
@@ -255,10 +226,7 @@ test "no keys cause a panic, and undoing them all restores the sheet" (choices: 
 
 test "estimates have a style of their own, which exact figures never have" {
   sheet = each(steam_valve(), lopsided_stem(), one_sided_groove(["Room"]))
-  var app = App.new(sheet), session = ui.Session.new((80, 24))
-  session.send_keys(each("", "s", "p"))
-  frame = session.render((edit provider) => with ui.View = edit provider { show(edit app) })
-  for row in frame.runs() {
+  for row in frame_after(sheet, each("", "s", "p")).runs() {
     for run in row {
       if run.text.is_blank() { continue }
       expect run.text.contains("~") == (run.style.color is :cyan and run.style.italic)
@@ -423,11 +391,6 @@ test "a gap's row has all of its name, worst case and verdict, on 60 columns or 
   if width >= 80 { expect shown.has("~100%") }
 }
 
-fn screen_after(sheet: Sheet, keys: Str, size: (Int, Int) = (80, 24)) -> Text {
-  var app = App.new(sheet)
-  type_into(edit app, keys, size)
-}
-
 fn first_details(screen: Str, count: Size) -> List<Text> {
   lines = screen.cut_text("What it does").1 else panic("the suggestions are open")
   lines.lines()[1..=count].map(line => line.replace("│", "").trim())
@@ -475,8 +438,7 @@ test "a row's mark follows the suggestion that's in it" {
   sheet.dimensions[0] = dimension("groove a b 2.2 +0.2/0 +0.1/0=0.50 +0.17/+0.03=0.10")
   var app = App.new(sheet), session = ui.Session.new((80, 24))
   for (keys, is_marked) in [("s", true), ("m0.1\r", false), ("m{clear}\r", true)] {
-    session.send_keys(keys)
-    frame = session.render((edit provider) => with ui.View = edit provider { show(edit app) })
+    frame = send(edit session, edit app, keys)
     first_row = frame.text().lines().first_where(row => row.contains("1 change"))
     expect first_row?.contains("HARMFUL") == is_marked
   }
@@ -501,7 +463,7 @@ test "n or Esc goes back to the list, where y does nothing" {
 }
 
 test "no other key works while the question is asked" {
-  key = each("u", "m", "2", "?", "d", " ", "\t", down, "\x1b[C", "\x1b[200~y\x1b[201~")
+  key = each("u", "m", "2", "?", "d", " ", "\t", down, right, "\x1b[200~y\x1b[201~")
   expect screen_after(lopsided_stem(), "s\r{key}") == screen_after(lopsided_stem(), "s\r")
 }
 
@@ -530,9 +492,7 @@ test "a warning that rests on an estimate is drawn as one, and one by the verdic
     (lopsided_stem(), "s\r", "1 by the estimate", look.estimated),
     (lopsided_stem(), "s\r", "1 by the verdict", look.bad),
   )
-  var app = App.new(sheet), session = ui.Session.new((80, 24))
-  session.send_keys(keys)
-  frame = session.render((edit provider) => with ui.View = edit provider { show(edit app) })
+  frame = frame_after(sheet, keys)
   runs = frame.runs().flat_map(row => row.filter(run => run.text.contains(text)))
   expect runs.map(run => (run.style.color, run.style.italic)) == [(style.color, style.italic)]
 }
@@ -646,10 +606,7 @@ test "every dimension whose price is passed over can be scrolled to" {
 
   var session = ui.Session.new((each(60, 80), rows)), seen = ""
   for keys in ["s" + "\t".repeat(tabs)] + List.filled(72, Text(down)) {
-    session.send_keys(keys)
-    seen.add(
-      session.render((edit provider) => with ui.View = edit provider { show(edit app) }).text()
-    )
+    seen.add(send(edit session, edit app, keys).text())
   }
 
   for at in 0..30 { expect seen.contains("pin: {at} → {at + 1} is +0.20/0") }
@@ -860,8 +817,7 @@ test "all of a long plan can be scrolled to" {
 
   var app = App.new(sheet), session = ui.Session.new((80, 24)), seen = ""
   for keys in [each("p", "pm9\r")] + List.filled(8, page_down) {
-    session.send_keys(keys)
-    frame = session.render((edit provider) => with ui.View = edit provider { show(edit app) })
+    frame = send(edit session, edit app, keys)
     seen.add(frame.text().replace("│", " ").words().list().join(" "))
   }
 
@@ -873,9 +829,6 @@ test "all of a long plan can be scrolled to" {
 
   for at in 100..299 { expect seen.contains("{at},") }
 }
-
-// A sheet with just this dimension.
-fn only(line: Str) -> Sheet { Sheet { dimensions: [dimension(line)] } }
 
 test "c centers the selected dimension and its price, as one step for undo" {
   var app = App.new(steam_valve())
@@ -1015,14 +968,6 @@ test "c is at the foot of the dimensions page with the other keys, and in the he
   expect valve_after("2").lines()[23]
     == "a add e edit d delete b bought in c center m budget u undo ? help q quit"
   expect valve_after("?").contains("b mark a part as bought in, or not c center a tolerance")
-}
-
-// The screen's rows as they're spaced, without the panels' sides and scrollbars.
-fn spaced_rows(sheet: Sheet, keys: Str, size: (Int, Int) = (80, 24)) -> List<Text> {
-  var app = App.new(sheet), session = ui.Session.new(size)
-  session.send_keys(keys)
-  frame = session.render((edit provider) => with ui.View = edit provider { show(edit app) })
-  frame.text().lines().map(row => row.replace("│", "").replace("┃", ""))
 }
 
 // Each piece of a row that two spaces set apart, with the columns at which it starts and ends.
