@@ -1,6 +1,6 @@
 import random
 import extra/tui
-import ./keyboard { alt, backspace, clear, down, left, page_down, right, to_start }
+import ./keyboard { clear, down, page_down, right }
 import ./samples {
   dimension, dimensions, gap, lopsided_stem, named, one_sided_groove, only, stem_and_cap,
   stem_and_seals, steam_valve, stem_under_cap, valve_with_leeway,
@@ -8,50 +8,8 @@ import ./samples {
 import ./sheet { Dimension, Gap }
 import ./units
 import ./view/driver {
-  escape, frame_after, pause, screen_after, send, spaced_rows, type_into, valve_after,
-}
-
-test "each gap has its worst case and its estimate, or else just a flag" {
-  screen = valve_after("")
-  expect screen.contains("Seat lift 1.25 to 1.80 1.12 to 1.88 tight or loose ~12 ppm")
-  expect screen.contains("Knob clearance 0.10 or more 0.02 to 0.58 can be tight ~0.01%")
-  expect screen.contains("O-ring play 0.20 to 0.70 0.34 to 0.60 fits ~0 ppm")
-  expect screen.contains("Nut overhang 7.00 or more CHAINS COMPETE │")
-  expect screen.contains("Spring room 0.50 or more NO CHAIN │")
-}
-
-test "a gap's chain shows what adds, what subtracts, and each one's share" {
-  screen = valve_after("")
-  expect screen.contains("+ body: seat → body face 32.00 ±0.10 26% ~32%")
-  expect screen.contains("- seal: seal face → stem tip 3.00 ±0.05 13% ~8% bought in")
-  expect valve_after(down).contains("Adding 0.08 to the nominal gap would make it fit")
-}
-
-test "a flagged gap says where to look" {
-  competing = valve_after(down.repeat(3))
-  expect competing.contains("+ nut: bonnet top → nut end") and not competing.contains("Estimate")
-  expect competing.contains("+ nut: nut step → nut end")
-  expect valve_after(down.repeat(4)).contains("Nothing is connected to spring end.")
-}
-
-test "a dimension shows its limits, its prices and the gaps that it's in" {
-  screen = valve_after("2" + down.repeat(2))
-  expect screen.contains("stem groove start groove end 2.20 +0.10/0 1 price")
-  expect screen.contains("gasket body face bonnet face 1.50 ±0.05 bought in")
-  expect screen.contains("Limits 5.92 to 6.08")
-  expect screen.contains("Prices ±0.04 for 0.90, ±0.02 for 2.40")
-  expect screen.contains("Subtracts from Seat lift, Knob clearance")
-}
-
-test "deleting a dimension can mend one chain or break another" {
-  expect valve_after("2{down.repeat(12)}d1").contains("Nut overhang 7.00 or more 7.22 to 8.18 fits")
-  expect valve_after("2d1").contains("Seat lift 1.25 to 1.80 NO CHAIN")
-}
-
-test "b marks all of a part as bought in" {
-  screen = valve_after("2{down.repeat(2)}b")
-  expect screen.contains("bonnet bonnet face bonnet top 12.00 ±0.10 bought in")
-  expect screen.contains("Marked bonnet as bought in. Press u to undo.")
+  edit_knob_seat, escape, frame_after, pause, screen_after, send, spaced_rows, type_into,
+  valve_after,
 }
 
 test "every change can be undone" {
@@ -69,47 +27,6 @@ test "an assembly is entered from nothing, and shown to its smallest unit" {
   expect app.selected_dimension == 1
   expect type_into(edit app, "1aplay\ttip\tlid\t0.1\r")
     .contains("play 0.1000 or more 0.0875 to 0.2125 can be tight")
-}
-
-test "a mistake keeps the form open, with the cursor in that field" {
-  wrong = "2e{down.repeat(3)}x{down}\r"
-  expect valve_after(wrong).contains("Type millimeters")
-  expect not valve_after("{wrong}{clear}").contains("Type millimeters")
-  expect valve_after("{wrong}{clear}32.1\r1").contains("Seat lift 1.25 to 1.80 1.22 to 1.98")
-}
-
-test "letters in a form aren't shortcuts, and Esc discards them" {
-  var app = App.new(steam_valve())
-  expect not type_into(edit app, "\rqdu2{escape}").contains("Edit gap")
-  expect app.revision == 0 and app.page is :gaps
-}
-
-test "Alt keys move and delete by words in a form" {
-  (pressed, field) = each(
-    (alt("b"), "one Xtwo"),
-    (alt(left), "one Xtwo"),
-    (to_start + alt("f"), "oneX two"),
-    (to_start + "\x1b[1;3C", "oneX two"),  // That's how some terminals send Alt-→.
-    (to_start + alt("d"), "X two"),
-    (alt(backspace), "one X"),
-  )
-  expect valve_after("2aone two{pressed}X").contains("Part {field} new part")
-}
-
-test "Esc leaves the suggestions or the plan open while another page is in front" {
-  key = each("s", "p")
-  expect valve_after("{key}2{escape}1") == valve_after(key)
-}
-
-test "a form points out new names, and those that are like them" {
-  screen = valve_after("2aSeal\tgroove")
-  expect screen.contains("Part Seal bought in") and screen.contains("From groove new surface")
-  expect screen.contains("In use: groove start, groove end")
-}
-
-test "the budget can be changed or lifted" {
-  expect valve_after("m{clear}7.5\r").contains("Finer machining: 0.00 of 7.50")
-  expect valve_after("m{clear}\r").contains("Finer machining: 0.00, no budget")
 }
 
 test "a suggestion shows its changes, and its effect on each gap that shares the parts" {
@@ -234,84 +151,6 @@ test "estimates have a style of their own, which exact figures never have" {
   }
 }
 
-test "the help fits on a small terminal, and Esc closes it" {
-  expect valve_after("?").contains("Each change is saved at once.")
-  expect valve_after("?").contains("p plan for the whole assembly")
-  expect valve_after("?").contains("│ escape close")
-  expect valve_after("?{escape}") == valve_after("")
-}
-
-test "a gap can be edited to have only an upper limit" {
-  screen = valve_after("e\t\t\t{clear}\r")
-  expect screen.contains("Seat lift 1.80 or less 1.12 to 1.88 can be loose")
-  expect screen.contains("Taking 0.08 off the nominal gap")
-}
-
-test "the advice on a nominal size can be followed, and is only given where it's of use" {
-  (wrong, advice, mended) = each(
-    ("0.5", "Adding 0.60 to the nominal gap", "1.1"),
-    ("3", "Taking 1.10 off the nominal gap", "1.9"),
-  )
-  var app = App.new(Sheet {})
-  screen = type_into(edit app, "2apin\ta\tb\t{wrong}\t0.1\r1aplay\ta\tb\t1\t2\r")
-  expect screen.contains("never fits") and screen.contains(advice)
-
-  fitting = type_into(edit app, "2e\t\t\t{clear}{mended}\r1")
-  expect fitting.contains("0 fits") and not fitting.contains("nominal gap")
-
-  too_wide = type_into(edit app, "2e\t\t\t\t{clear}0.51\r1")
-  expect too_wide.contains("can be") and not too_wide.contains("nominal gap")
-}
-
-test "a price says if it's in use, or can't be reached by tightening" {
-  expect valve_after("s\r2").contains("±0.05 for 1.20 (in use), ±0.02 for 3.80")
-  expect valve_after("2e{down.repeat(4)}{clear}+0.1/0\r")
-    .contains("±0.05 for 1.20 (outside these limits)")
-}
-
-// The prices in a dimension's details, without the border or the scrollbar.
-fn listed_prices(screen: Str) -> List<Text> {
-  details = screen.cut_text("│Prices").1 else panic("the details are shown")
-  words = details.cut_text("│Adds to").0.replace("│", " ").replace("┃", " ").words().list()
-  words.join(" ").split_text(", ").map(price => Text(price))
-}
-
-test "of several prices for the present tolerance, only the first of the lowest is in use" {
-  screen = screen_after(only("stem a b 10 0.05 0.05=0.90 0.05=0.20 0.05=0.20"), "2")
-  expect listed_prices(screen)
-    == ["±0.05 for 0.90 (not used)", "±0.05 for 0.20 (in use)", "±0.05 for 0.20 (not used)"]
-  expect screen.contains("Finer machining: 0.20,")
-}
-
-test "the prices that are marked as in use come to what's spent" (drawn: List<(u8, u8)>) {
-  tolerances = ["0.05", "0.02", "+0.1/0"]
-  offers = drawn.first_items(6).map(((which, price)) => "{tolerances[which % 3]}={price % 3}")
-  screen = screen_after(only("stem a b 10 0.05 {offers.join(" ")}"), "2", (250, 24))
-  prices = listed_prices(screen)
-  in_use = prices.filter(price => price.ends_with("(in use)"))
-  spent = in_use.first()?.words().get(2) else "0.00"
-  expect in_use.size == min(prices.count(price => price.starts_with("±0.05")), 1)
-  expect screen.contains("Finer machining: {spent},")
-
-  // It's the first that's listed for that tolerance and amount, and the rest say that they aren't.
-  counted = prices.find_where(price => price.starts_with("±0.05 for {spent}"))
-  for at, price in prices {
-    expect price.ends_with("(in use)") == (at == counted)
-    expect price.ends_with("(not used)") == (price.starts_with("±0.05") and at != counted)
-  }
-}
-
-test "the largest, finest and most rigid sizes are shown in full" {
-  (size, tolerance, need, expected) = each(
-    ("1000000", "1000000", "-1000000\t1000000", "0.00 to 2000000.00"),
-    ("-1000000", "0.000001", "0", "-1000000.000001 to -999999.999999"),
-    ("0", "0", "0\t0", "0.00 to 0.00"),
-  )
-  var app = App.new(Sheet {})
-  screen = type_into(edit app, "2apin\ta\tb\t{size}\t{tolerance}\r1aplay\ta\tb\t{need}\r")
-  expect screen.contains("Worst case, exact {expected}")
-}
-
 test "a name from a file can't send the terminal a command" {
   var sheet = steam_valve()
   sheet.gaps[0].name = named("\x1b[2Jlift")
@@ -365,30 +204,6 @@ test "whenever the details show something new, they start from the top" {
   if is_new {
     expect details_on(screen) == details_on(type_into(edit after, ""))
   }
-}
-
-test "long figures don't push the gaps' names out of their table" {
-  var sheet = steam_valve()
-  sheet.dimensions[0].nominal = 131.353125
-  sheet.gaps[0].need.at_most = 101.5
-  var app = App.new(sheet)
-  screen = type_into(edit app, "")
-  expect screen.contains("│Seat lift") and screen.contains("│Knob clearance")
-}
-
-test "a gap's row has all of its name, worst case and verdict, on 60 columns or more" {
-  name = each("Lift", "Steam valve seat lift when open")
-  size = each("1", "110.125", "-987.654321")
-  var app = App.new(Sheet {})
-  keys = "2apin\ta\tb\t{size}\t0.1\r1a{name}\ta\tb\t{size}\t{size}\r"
-  width = each(60, 70, 80, 132)
-  screen = type_into(edit app, keys, (width, 24))
-
-  shown = screen.cut_text("╰").0.replace("│", " ").words().list()
-  limits = (app.analysis.figures(0) else panic("it has a chain")).limits
-  row = "{name} {look.limits_text(limits, app.analysis.places)} tight or loose"
-  for word in row.words() { expect shown.has(word) }
-  if width >= 80 { expect shown.has("~100%") }
 }
 
 fn first_details(screen: Str, count: Size) -> List<Text> {
@@ -665,36 +480,6 @@ test "a mistake in the form is pointed out before a move is asked about" {
 test "a question can be drawn on a screen of any size" (columns: u8, rows: u8) {
   (sheet, keys) = each((lopsided_stem(), "s\r"), (stem_and_seals(), "2e{clear}stem\r"))
   _ = screen_after(sheet, keys, (Int(columns), Int(rows)))
-}
-
-// Opens the form for the valve's size of 18.3, and goes down this many fields.
-fn edit_knob_seat(fields: Size) -> Text { "2{down.repeat(5)}e{down.repeat(fields)}{clear}" }
-
-test "a leeway is entered, shown in the details, and taken away again" {
-  var app = App.new(steam_valve())
-  expect type_into(edit app, "{edit_knob_seat(6)}18.3 to 18.3\r")
-    .contains("Limits 18.20 to 18.40 Leeway 18.30 to 18.30")
-  expect not type_into(edit app, "e{down.repeat(6)}{clear}\r").contains("Leeway")
-  expect app.sheet() == steam_valve()
-}
-
-test "a wrong leeway is refused with the reason, and stays as it was typed" {
-  (typed, reason) = each(
-    ("18.5 to 18.2", "Type the smallest size and then the largest"),
-    ("18.4 to 18.5", "The size must lie within its leeway."),
-    ("18.5", "Type the smallest size and then the largest"),
-    ("18.2 to 18.5000001", "with up to 6 decimals"),
-  )
-  var app = App.new(steam_valve())
-  screen = type_into(edit app, "{edit_knob_seat(6)}{typed}\r")
-  expect screen.contains("Leeway {typed} ") and screen.contains(reason) and app.revision == 0
-}
-
-test "a size can't be edited out of its leeway" {
-  var app = App.new(valve_with_leeway())
-  screen = type_into(edit app, "{edit_knob_seat(3)}18.6\r")
-  expect screen.contains("Size 18.6") and screen.contains("The size must lie within its leeway.")
-  expect app.revision == 0
 }
 
 // The rows inside the plan's panel, down to the last that isn't blank.

@@ -3,6 +3,7 @@
 import extra/term_ui as ui
 import extra/tui { Frame }
 import ../app { App }
+import ../keyboard { clear, down }
 import ../samples { steam_valve }
 import ../sheet { Sheet }
 import ../view
@@ -10,6 +11,9 @@ import ./keys
 
 // Esc by itself, since `send` pauses at a NUL. With no pause, it's part of an Alt key.
 pub const escape = "\x1b\x00"
+
+// Opens the form for the valve's size of 18.3, and goes down this many fields.
+pub fn edit_knob_seat(fields: Size) -> Text { "2{down.repeat(5)}e{down.repeat(fields)}{clear}" }
 
 fn draw(edit session: ui.Session, edit app: App) -> Frame {
   session.render((edit provider) => with ui.View = edit provider { view.show(edit app) })
