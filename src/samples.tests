@@ -86,6 +86,16 @@ pub fn one_sided_groove(others: [Text]) -> Sheet {
   }
 }
 
+pub fn thirty_rooms() -> Sheet { one_sided_groove(List.filled_by(30, at => "Room {at + 1}")) }
+
+// The stem is 10 +0.2/0, and its gap needs 9.9 to 10.1.
+pub fn one_sided_stem(prices: Str) -> Sheet {
+  Sheet {
+    dimensions: dimensions(["stem a b 10 +0.2/0 {prices}"]),
+    gaps: [gap("a", "b", 9.9, 10.1)],
+  }
+}
+
 // The first dimension is the O-ring's.
 pub fn stem_and_seals() -> Sheet {
   Sheet {

@@ -1,9 +1,8 @@
-import random
 import extra/tui
-import ./keyboard { clear, down, page_down, right }
+import ./keyboard { clear, down, page_down }
 import ./samples {
-  dimension, dimensions, gap, lopsided_stem, named, one_sided_groove, only, stem_and_cap,
-  stem_and_seals, steam_valve, stem_under_cap, valve_with_leeway,
+  dimension, dimensions, gap, lopsided_stem, named, one_sided_groove, one_sided_stem, only,
+  steam_valve, stem_under_cap, valve_with_leeway,
 }
 import ./sheet { Dimension, Gap }
 import ./units
@@ -27,106 +26,6 @@ test "an assembly is entered from nothing, and shown to its smallest unit" {
   expect app.selected_dimension == 1
   expect type_into(edit app, "1aplay\ttip\tlid\t0.1\r")
     .contains("play 0.1000 or more 0.0875 to 0.2125 can be tight")
-}
-
-test "a suggestion shows its changes, and its effect on each gap that shares the parts" {
-  screen = valve_after("s")
-  expect screen.contains("Cheapest way to fit: 3 changes 2.70 fits")
-  expect screen.contains("bonnet: stop → bonnet face ±0.08 ±0.04 0.90")
-  expect screen.contains("Seat lift now 1.12 to 1.88 tight or loose")
-  expect screen.contains("after 1.26 to 1.74 fits")
-  expect screen.contains("Knob clearance now 0.02 to 0.58 can be tight")
-  expect screen.contains("after 0.06 to 0.54 can be tight")
-  expect screen.contains("O-ring play same 0.34 to 0.60 fits")
-  expect screen.contains("Flagged, so the effect is unknown: Nut overhang, Spring room")
-}
-
-test "accepting a suggestion does what it showed, and Esc does nothing" {
-  screen = valve_after("s\r")
-  expect screen.contains("Seat lift 1.25 to 1.80 1.26 to 1.74 fits")
-  expect screen.contains("Knob clearance 0.10 or more 0.06 to 0.54 can be tight")
-  expect screen.contains("Finer machining: 2.70 of 5.00")
-  expect valve_after("s{escape}") == valve_after("")
-}
-
-test "suggestions follow the budget" {
-  expect valve_after("sm{clear}2\r").contains("Making it fit costs 2.70, which is more than")
-  expect valve_after("sm{clear}2\r").contains("Closest that you can afford: 2 changes 1.80")
-  expect valve_after("sm{clear}0\r").contains("There's nothing to suggest.")
-}
-
-test "with no cure, the changes that come closest are offered first, and do as shown" {
-  var app = App.new(Sheet {})
-  _ = type_into(edit app, "2abody\tseat\tface\t20\t0.1\t0.05=1, -0.02/-0.04=3\r")
-  _ = type_into(edit app, "astem\ttip\tface\t19\t0.1\t0.05=1\r1alift\tseat\ttip\t0.98\r")
-  offered = type_into(edit app, "s")
-  expect offered.contains("No priced way to make it fit was found.")
-  expect offered.contains("Closest that you can afford: 2 changes 2.00 0.08 outside")
-  expect offered.contains("±0.05 on stem: tip → face 1.00 0.13 outside")
-
-  accepted = type_into(edit app, "\r")
-  expect accepted.contains("lift 0.98 or more 0.90 to 1.10")
-    and accepted.contains("machining: 2.00")
-}
-
-test "Enter accepts the suggestion that's selected, whichever that is" {
-  var app = App.new(steam_valve())
-  before = type_into(edit app, "s" + down.repeat(each(0..7)))
-  chosen = (app.advising else panic("they're open")).advice.suggestions[app.selected_suggestion]
-  after = type_into(edit app, "\r")
-  expect after.contains("Finer machining: {chosen.cost} of 5.00")
-
-  limits = look.limits_text((app.analysis.figures(0) else panic("it has a chain")).limits, 2)
-  expect before.contains("after {limits}") and after.contains("Seat lift 1.25 to 1.80 {limits}")
-}
-
-test "the effect on every gap can be scrolled to, however many there are" {
-  var sheet = Sheet { dimensions: dimensions(["body a b 10 0.1 0.05=1"]) }
-  for number in 10..40 {
-    sheet.dimensions.push(dimension("pin b end{number} {number} 0"))
-    sheet.gaps.push(gap("a", "end{number}", 19.95, none))
-  }
-
-  sheet.gaps.push(gap("a", "nowhere", 0, none))
-  var seen = ""
-  for pages in 0..8 {
-    var app = App.new(sheet)
-    seen.add(type_into(edit app, "s\t" + page_down.repeat(pages)))
-  }
-
-  for number in 10..40 {
-    expect seen.contains("a to end{number} now {number + 9}.90 to {number + 10}.10")
-    expect seen.contains("after {number + 9}.95 to {number + 10}.05")
-  }
-
-  expect seen.contains("the effect is unknown: a to nowhere")
-}
-
-test "it says so if the search was cut short, and only then" {
-  expect not valve_after("s").contains("too many combinations")
-
-  // Each tolerance and price is twice the last, so no combination beats another.
-  var sheet = Sheet { gaps: [gap("0", "16", 0, none)] }
-  for at in 0..16 {
-    size = 1 << at
-    sheet.dimensions.push(dimension("pin {at} {at + 1} 0 {size} 0={size}"))
-  }
-
-  var app = App.new(sheet)
-  expect type_into(edit app, "s").contains("There were too many combinations to try")
-}
-
-test "a suggestion is withdrawn when its part is marked as bought in" {
-  var app = App.new(steam_valve())
-  _ = type_into(edit app, "s2b1\r{escape}")
-  expect app.sheet().dimensions == steam_valve().dimensions
-  _ = type_into(edit app, "s\r")
-  expect app.sheet().dimensions[0] == steam_valve().dimensions[0] and app.sheet().spent() == 4.30
-}
-
-test "it says why a gap needs no suggestions, or can have none" {
-  expect valve_after("{down.repeat(2)}s").contains("O-ring play already fits")
-  expect valve_after("{down.repeat(3)}s").contains("Nut overhang is flagged")
 }
 
 test "no keys cause a panic, and undoing them all restores the sheet" (choices: List<u8>) {
@@ -164,18 +63,6 @@ test "a screen of any size can be drawn" (columns: u8, rows: u8) {
   _ = type_into(edit app, each("", "2", "2e", "s", "p"), (Int(columns), Int(rows)))
 }
 
-test "a cure that costs nothing or saves money is offered, even once the budget is overspent" {
-  (price, cost) = each(("3.00", "0.00"), ("2.00", "-1.00"))
-  var app = App.new(Sheet {
-    dimensions: dimensions(["stem a b 10 0.1 0.1=3 0.02={price}"]),
-    gaps: [gap("a", "b", 9.95, none)],
-    budget: 1,
-  })
-
-  expect type_into(edit app, "s").contains("Cheapest way to fit: 1 change {cost} fits")
-  expect type_into(edit app, "\r").contains("Finer machining: {price} of 1.00")
-}
-
 // Each gap's details, and each suggestion's, are too long for the screen.
 fn long_stack() -> Sheet {
   Sheet {
@@ -204,282 +91,6 @@ test "whenever the details show something new, they start from the top" {
   if is_new {
     expect details_on(screen) == details_on(type_into(edit after, ""))
   }
-}
-
-fn first_details(screen: Str, count: Size) -> List<Text> {
-  lines = screen.cut_text("What it does").1 else panic("the suggestions are open")
-  lines.lines()[1..=count].map(line => line.replace("│", "").trim())
-}
-
-test "a harmful suggestion is marked, and its details begin with the gaps that it harms" {
-  stem = screen_after(lopsided_stem(), "s")
-  expect stem.contains("1 change 1.00 0.005 outside HARMFUL")
-  expect first_details(stem, 3) == [
-    "Harms Lift by the estimate: misses rise from ~0.35% to ~50%",
-    `Harms Reach by the verdict: "can be tight" turns to "never fits"`,
-    "",
-  ]
-
-  groove = screen_after(one_sided_groove(["Room"]), "s")
-  expect groove.contains("Cheapest way to fit: 1 change 0.50 fits ~HARMFUL (est.)")
-  expect groove.contains("after 2.20 to 2.30 can be tight ~50%")
-  expect first_details(groove, 2)
-    == ["Harms Room by the estimate: misses rise from ~6.68% to ~50%", ""]
-}
-
-test "a harmless suggestion has no mark" {
-  screen = screen_after(each(stem_and_cap(), steam_valve()), "s" + down.repeat(each(0..7)))
-  expect screen.contains("What it does") and not screen.lower_ascii().contains("harm")
-}
-
-fn thirty_rooms() -> Sheet { one_sided_groove(List.filled_by(30, at => "Room {at + 1}")) }
-
-test "every harmed gap's name can be scrolled to" {
-  pages = List.filled_by(3, count => screen_after(thirty_rooms(), "s\t" + page_down.repeat(count)))
-  for number in 1..=30 {
-    expect pages.any(page => page.contains("Harms Room {number} by the estimate"))
-  }
-}
-
-test "a long name doesn't push the mark out of its row" {
-  var sheet = one_sided_groove(["Room"])
-  sheet.dimensions[0] = dimension("{"groove".repeat(20)} a b 2.2 +0.2/0 +0.1/0=1 +0.100001/0=2")
-  screen = screen_after(sheet, "s", (each(60, 80), 24))
-  expect screen.contains("2.00 0.000001 outside ~HARMFUL (est.)")
-}
-
-test "a row's mark follows the suggestion that's in it" {
-  var sheet = one_sided_groove(["Room"])
-  sheet.dimensions[0] = dimension("groove a b 2.2 +0.2/0 +0.1/0=0.50 +0.17/+0.03=0.10")
-  var app = App.new(sheet), session = ui.Session.new((80, 24))
-  for (keys, is_marked) in [("s", true), ("m0.1\r", false), ("m{clear}\r", true)] {
-    frame = send(edit session, edit app, keys)
-    first_row = frame.text().lines().first_where(row => row.contains("1 change"))
-    expect first_row?.contains("HARMFUL") == is_marked
-  }
-}
-
-test "Enter on a harmful suggestion only asks, however often it's pressed" {
-  var app = App.new(lopsided_stem())
-  screen = type_into(edit app, "s" + "\r".repeat(each(1, 2, 3)))
-  expect screen.contains("2 gaps are harmed") and app.revision == 0
-  expect screen.contains("│ 1 by the verdict") and screen.contains("│ ~1 by the estimate")
-}
-
-test "the question says how many gaps are harmed" {
-  expect screen_after(one_sided_groove(["Room"]), "s\r").contains("1 gap is harmed")
-  expect screen_after(thirty_rooms(), "s\r").contains("30 gaps are harmed")
-}
-
-test "n or Esc goes back to the list, where y does nothing" {
-  var app = App.new(lopsided_stem())
-  expect type_into(edit app, "s\r\r{each("n", escape)}y") == screen_after(lopsided_stem(), "s")
-  expect app.revision == 0
-}
-
-test "no other key works while the question is asked" {
-  key = each("u", "m", "2", "?", "d", " ", "\t", down, right, "\x1b[200~y\x1b[201~")
-  expect screen_after(lopsided_stem(), "s\r{key}") == screen_after(lopsided_stem(), "s\r")
-}
-
-test "y accepts a harmful suggestion, as one step for undo" {
-  var app = App.new(lopsided_stem())
-  accepted = type_into(edit app, "s\ry")
-  expect accepted.contains("Lift 9.910 or more 9.905 to 9.915 can be tight")
-  expect accepted.contains("Reach 9.950 or more 9.905 to 9.915 never fits")
-  expect type_into(edit app, "u").contains("Lift 9.91 or more 9.90 to 10.10")
-  expect app.sheet() == lopsided_stem()
-}
-
-test "one Enter accepts a cure that raises the misses of a gap that then fits" {
-  expect screen_after(stem_and_cap(), "s").contains("can be tight ~28 ppm")
-  expect screen_after(stem_and_cap(), "s\r")
-    .contains("Lift 14.81 or more 14.81 to 15.03 fits ~0.05%")
-}
-
-test "a warning that rests on an estimate is drawn as one, and one by the verdict isn't" {
-  (sheet, keys, text, style) = each(
-    (one_sided_groove(["Room"]), "s", "HARMFUL", look.estimated),
-    (one_sided_groove(["Room"]), "p", "HARMFUL", look.estimated),
-    (lopsided_stem(), "s", "HARMFUL", look.bad),
-    (lopsided_stem(), "s", "Harms Lift", look.estimated),
-    (lopsided_stem(), "s", "Harms Reach", look.bad),
-    (lopsided_stem(), "s\r", "1 by the estimate", look.estimated),
-    (lopsided_stem(), "s\r", "1 by the verdict", look.bad),
-  )
-  frame = frame_after(sheet, keys)
-  runs = frame.runs().flat_map(row => row.filter(run => run.text.contains(text)))
-  expect runs.map(run => (run.style.color, run.style.italic)) == [(style.color, style.italic)]
-}
-
-// Three dimensions in a row, with one-sided tolerances and prices, and four gaps near their limits.
-fn one_sided_stack(edit rng: random.Rng) -> Sheet {
-  var sheet = Sheet {}
-  for at in 0..3 {
-    prices =
-      List.filled_by(2, _ => "+0.{rng.below(20).zero_pad(2)}/+0.{rng.below(20).zero_pad(2)}=1")
-    sheet.dimensions.push(dimension("pin{rng.below(2)} {at} {at + 1} 1 +0.2/0 {prices.join(" ")}"))
-  }
-
-  for _ in 0..4 {
-    first = rng.below(3)
-    count = 1 + rng.below(3 - first)
-    limit = units.Length(units.Mm.units(count * (1_000_000 + 10_000 * rng.below(21))))
-    (from, to) = ("{first}", "{first + count}")
-    sheet.gaps.push(match rng.below(3) {
-      0 => gap(from, to, limit, none)
-      1 => gap(to, from, -limit, none)
-      else => gap(from, to, units.Length(limit - 0.1), limit)
-    })
-  }
-
-  sheet
-}
-
-// Each gap's verdict and its estimated misses in ppm, as read from the table of gaps.
-fn shown_gaps(screen: Str) -> List<(Text, Int)> {
-  screen.lines()[3..7].map(row => {
-    (figures, misses) = row.replace("│", "").trim().cut('~')
-    shown = misses else panic("the gap has an estimate")
-    number = shown.trim_suffix(" ppm").trim_suffix("%").to_float() else panic("it's a number")
-    ppm = (number * if shown.ends_with("%") { 10_000.0 } else { 1.0 }).round().to_int()
-    verdict = ["never fits", "fits"].first_where(label => figures.contains(label)) else "misses"
-    (Text(verdict), ppm else panic("it's finite"))
-  })
-}
-
-test "the warnings agree with comparing the table of gaps before and after" {
-  var rng = random.new(1), outcomes = Set<Text>()
-  for _ in 0..150 {
-    sheet = one_sided_stack(edit rng)
-    var app = App.new(sheet)
-    before = shown_gaps(type_into(edit app, ""))
-    offered = type_into(edit app, "s" + down.repeat(rng.below(3)))
-    if not offered.contains("What it does") { continue }
-
-    heading =
-      offered.lines().find_where(line => line.starts_with("│Change")) else panic("it's listed")
-    row = offered.lines()[heading + 1 + app.selected_suggestion]
-    asked = type_into(edit app, "\r")
-    is_waiting = app.sheet() == sheet
-    var harms = List<Text>()
-    for at, (verdict, misses) in shown_gaps(type_into(edit app, "y")) {
-      if verdict == "never fits" and before[at].0 != verdict {
-        harms.push("Harms {sheet.gaps[at].name} by the verdict")
-      } else if verdict != "fits" and misses > before[at].1 {
-        harms.push("Harms {sheet.gaps[at].name} by the estimate")
-      }
-    }
-
-    named_first = first_details(offered, 5).filter(line => line.starts_with("Harms"))
-    expect named_first.map(line => Text(line.cut(':').0)) == harms
-    expect is_waiting == not harms.is_empty() and app.sheet() != sheet
-    expect asked.contains("│ {harms.size.with_noun("gap is", "gaps are")} harmed") == is_waiting
-    expect row.contains("HARMFUL") == is_waiting
-    outcomes.add(harms.first()?.cut_last(' ').1 else "harmless")
-  }
-
-  expect outcomes.size == 3
-}
-
-fn one_sided_stem(prices: Str) -> Sheet {
-  Sheet {
-    dimensions: dimensions(["stem a b 10 +0.2/0 {prices}"]),
-    gaps: [gap("a", "b", 9.9, 10.1)],
-  }
-}
-
-test "a narrower price that's outside the tolerance is named, with or without suggestions" {
-  (cure, offered) = each(
-    ("", "There's nothing to suggest."),
-    ("+0.1/0=2", "Cheapest way to fit: 1 change 2.00 fits"),
-  )
-  screen = screen_after(one_sided_stem("0.02=1 0.1=0.10 {cure}"), "s")
-  expect screen.contains(offered)
-  expect screen.contains("not used because they don't lie inside the present tolerance")
-  expect screen.contains("│stem: a → b is +0.20/0, with ±0.02 for 1.00 │")
-}
-
-test "a price isn't mentioned if it's as wide or wider, inside, bought in or off the chain" {
-  off_chain = one_sided_stem("").dimensions + [dimension("stem b c 10 +0.2/0 0.02=1")]
-  sheet = each(
-    one_sided_stem("0.1=0.10"),
-    one_sided_stem("0.3=0.10 +0.2/0=1 +0.1/0=2 +0.2/+0.1=2"),
-    Sheet { ..one_sided_stem("0.02=1 0.1=0.10"), bought_in: [named("STEM")] },
-    Sheet { ..one_sided_stem(""), dimensions: off_chain },
-  )
-  screen = screen_after(sheet, "s")
-  expect screen.contains("Suggestions for") and not screen.contains("used")
-}
-
-test "every dimension whose price is passed over can be scrolled to" {
-  (cure, rows, tabs) = each(("", 24, 0), ("", 12, 0), ("+0.1/0=2", 24, 2), ("+0.1/0=2", 12, 1))
-  var app = App.new(Sheet {
-    dimensions: List.filled_by(30, at => dimension("pin {at} {at + 1} 1 +0.2/0 0.02=1 {cure}")),
-    gaps: [gap("0", "30", none, 33)],
-  })
-
-  var session = ui.Session.new((each(60, 80), rows)), seen = ""
-  for keys in ["s" + "\t".repeat(tabs)] + List.filled(72, Text(down)) {
-    seen.add(send(edit session, edit app, keys).text())
-  }
-
-  for at in 0..30 { expect seen.contains("pin: {at} → {at + 1} is +0.20/0") }
-}
-
-test "the arrows select a suggestion once a new budget has brought some" {
-  var app = App.new(Sheet { ..one_sided_stem("0.02=1 +0.1/0=2 +0.15/0=1"), budget: 0 })
-  _ = type_into(edit app, "sm{clear}\r{down}")
-  expect app.selected_suggestion == 1
-}
-
-test "moving a bought-in dimension to a made-here part asks first, and Enter doesn't answer" {
-  var app = App.new(stem_and_seals())
-  screen = type_into(edit app, "2e{clear}STEM" + "\r".repeat(each(1, 2, 3)))
-  expect screen.contains("from O-ring, which is bought")
-  expect screen.contains("Suggestions could then alter it.") and app.revision == 0
-}
-
-test "n or Esc goes back to the form as it was typed, and with the cursor where it was" {
-  var app = App.new(stem_and_seals())
-  typed = "2e{clear}STEM\t\t\t.5"
-  screen = type_into(edit app, "{typed}\rxq\t{each("n", escape)}7")
-  expect screen.contains("Part STEM") and screen.contains("Size 2.57") and app.revision == 0
-  expect screen == screen_after(stem_and_seals(), "{typed}7")
-}
-
-test "y saves the moved dimension as made here, as one step for undo" {
-  var app = App.new(stem_and_seals())
-  screen = type_into(edit app, "2e{clear}STEM\r{escape}\t\t\t.5\ry")
-  expect app.sheet().dimensions[0] == dimension("STEM a b 2.5 0.1")
-  expect not app.sheet().is_bought_in(named("stem")) and not screen.contains("Edit dimension")
-  _ = type_into(edit app, "u")
-  expect app.sheet() == stem_and_seals()
-}
-
-test "other edits don't ask" {
-  (keys, index, part, is_bought_in) = each(
-    ("e{clear}gasket", 0, "gasket", true),
-    ("e{clear}seal", 0, "seal", true),
-    ("e\t\t\t5", 0, "O-ring", true),
-    ("{down}{down}e{clear}gasket", 2, "gasket", true),
-    ("{down}{down}e{clear}rod", 2, "rod", false),
-    ("astem\td\te\t1\t0", 3, "stem", false),
-  )
-  var app = App.new(stem_and_seals())
-  expect type_into(edit app, "2{keys}\r").contains("Press u to undo.")
-  expect app.sheet().dimensions[index].part == named(part)
-  expect app.sheet().is_bought_in(named(part)) == is_bought_in
-}
-
-test "a mistake in the form is pointed out before a move is asked about" {
-  screen = screen_after(stem_and_seals(), "2e{clear}stem\t\t\tx\r")
-  expect screen.contains("Type millimeters") and not screen.contains("could then alter")
-}
-
-test "a question can be drawn on a screen of any size" (columns: u8, rows: u8) {
-  (sheet, keys) = each((lopsided_stem(), "s\r"), (stem_and_seals(), "2e{clear}stem\r"))
-  _ = screen_after(sheet, keys, (Int(columns), Int(rows)))
 }
 
 // The rows inside the plan's panel, down to the last that isn't blank.
