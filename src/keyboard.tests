@@ -11,6 +11,9 @@ pub const to_start = "\x01"
 pub const to_end = "\x05"
 pub const clear = "\x15"
 
+// Ctrl-C.
+pub const interrupt = "\x03"
+
 // This is the Esc key only if a pause follows it.
 pub const escape_byte = "\x1b"
 
