@@ -4,43 +4,27 @@
 The prices and tolerances are irregular, which is the search's hardest case. The sheet that's saved
 is then checked with Python's exact numbers.
 """
-import fcntl
 import json
-import os
-import pty
 import random
-import select
-import struct
-import subprocess
-import termios
 import time
 from decimal import Decimal
+
+from helpers import Terminal, lopsided_offers, tolerance
 
 DIMENSIONS, GAPS, BUDGET = 2000, 200, 20000
 rng = random.Random(1)
 
 
-def tolerance(below, above):
-    return {"lower": -below / 1000, "upper": above / 1000}
-
-
 def dimension(index):
     ends = [f"surface {index}", f"surface {index + 1}"]
     rng.shuffle(ends)
-    offers = [
-        {
-            "tolerance": tolerance(rng.randrange(most), rng.randrange(most)),
-            "price": rng.randrange(1, 50000 // most) / 100,
-        }
-        for most in (90, 60, 30)
-    ]
     return {
         "part": f"part {index // 4}",
         "from": ends[0],
         "to": ends[1],
         "nominal": 10,
         "tolerance": tolerance(100, 100),
-        "offers": offers,
+        "offers": lopsided_offers(rng),
     }
 
 
@@ -58,24 +42,14 @@ def worst_case(dimensions):
     return low, high
 
 
-def run(steps):
-    """Waits for each step's prompt, and then types its keys."""
-    keyboard, terminal = pty.openpty()
-    fcntl.ioctl(terminal, termios.TIOCSWINSZ, struct.pack("4H", 24, 80, 0, 0))
-    program = subprocess.Popen([os.environ["PROGRAM"], "big.json"], stdin=terminal, stdout=terminal)
-    os.close(terminal)
-    for prompt, keys in steps:
-        screen = b""
-        while prompt not in screen:
-            assert select.select([keyboard], [], [], 60)[0], f"it didn't show {prompt}"
-            screen += os.read(keyboard, 4096)
-        os.write(keyboard, keys)
-    try:
-        while os.read(keyboard, 4096):
-            pass
-    except OSError:
-        pass  # On Linux, this is how a read says that the program has closed the terminal.
-    assert program.wait() == 0
+def run(keys, prompt, answer=b""):
+    """Opens the sheet, types the keys, answers the prompt that they lead to, and quits."""
+    terminal = Terminal("big.json")
+    terminal.wait_for(b"Verdict")
+    terminal.press(keys)
+    terminal.wait_for(prompt)
+    terminal.press(answer)
+    terminal.quit()
 
 
 def accept_first_suggestion(least, most):
@@ -94,7 +68,7 @@ def accept_first_suggestion(least, most):
 
     started = time.monotonic()
     # On this sheet, the first suggestion harms some of the other gaps.
-    run([(b"Verdict", b"s\r"), (b"harmed", b"yq")])
+    run(b"s\r", b"harmed", b"y")
     print(f"opened, searched and saved in {time.monotonic() - started:.1f} s")
 
     with open("big.json") as file:
@@ -122,7 +96,7 @@ def center_first(dimensions):
         each["tolerance"] = {"lower": -half, "upper": half}
 
     started = time.monotonic()
-    run([(b"Verdict", b"2c"), (b"Press", b"q")])
+    run(b"2c", b"Press")
     print(f"opened, centered and saved in {time.monotonic() - started:.1f} s")
 
     with open("big.json") as file:

@@ -4,17 +4,11 @@
 Each plan has to be shown within five seconds. The sheet that's saved is then checked against the
 rules, in whole micrometers.
 """
-import fcntl
 import json
-import os
-import pty
 import random
-import re
-import select
-import struct
-import subprocess
-import termios
 import time
+
+from helpers import Terminal, lopsided_offers, tolerance
 
 rng = random.Random(1)
 
@@ -22,10 +16,6 @@ rng = random.Random(1)
 def micrometers(length):
     assert abs(length * 1000 - round(length * 1000)) < 1e-4, f"{length} has too many decimals"
     return round(length * 1000)
-
-
-def tolerance(below, above):
-    return {"lower": -below / 1000, "upper": above / 1000}
 
 
 def dimension(index, offers, leeway):
@@ -59,33 +49,17 @@ def excesses(sheet):
 
 def accept_plan():
     """Returns the words on the plan's page."""
-    keyboard, terminal = pty.openpty()
-    fcntl.ioctl(terminal, termios.TIOCSWINSZ, struct.pack("4H", 24, 80, 0, 0))
-    program = subprocess.Popen([os.environ["PROGRAM"], "big.json"], stdin=terminal, stdout=terminal)
-    os.close(terminal)
-
-    def wait_for(prompt):
-        screen = b""
-        while prompt not in screen:
-            assert select.select([keyboard], [], [], 60)[0], f"it didn't show {prompt}"
-            screen += os.read(keyboard, 4096)
-        return " ".join(re.sub(rb"\x1b\[[0-9;?]*[a-zA-Z]", b" ", screen).decode().split())
-
-    wait_for(b"quit")
+    terminal = Terminal("big.json")
+    terminal.wait_for(b"quit")
     started = time.monotonic()
-    os.write(keyboard, b"p")
-    page = wait_for(b"back")
+    terminal.press(b"p")
+    page = terminal.wait_for(b"back")
     seconds = time.monotonic() - started
     print(f"planned in {seconds:.2f} s")
     assert seconds < 5
 
-    os.write(keyboard, b"\ryq")  # If the plan is harmless, the y does nothing.
-    try:
-        while os.read(keyboard, 4096):
-            pass
-    except OSError:
-        pass  # On Linux, this is how a read says that the program has closed the terminal.
-    assert program.wait() == 0
+    terminal.press(b"\ry")  # If the plan is harmless, the y does nothing.
+    terminal.quit()
     return page
 
 
@@ -116,16 +90,6 @@ def check_plan(before):
     return fitting, cents, moved, "cut short" not in page
 
 
-def lopsided_offers():
-    return [
-        {
-            "tolerance": tolerance(rng.randrange(most), rng.randrange(most)),
-            "price": rng.randrange(1, 50000 // most) / 100,
-        }
-        for most in (90, 60, 30)
-    ]
-
-
 def tangle(dimensions, spans):
     """Each gap is both tight and loose, and a fifth of the parts are bought in."""
     needs = [
@@ -136,7 +100,7 @@ def tangle(dimensions, spans):
         for first, last in spans
     ]
     return {
-        "dimensions": [dimension(index, lopsided_offers(), 20) for index in range(dimensions)],
+        "dimensions": [dimension(index, lopsided_offers(rng), 20) for index in range(dimensions)],
         "gaps": [gap(*span, need) for span, need in zip(spans, needs)],
         "bought_in": [f"part {index}" for index in range(0, dimensions // 4, 5)],
     }
