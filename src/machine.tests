@@ -6,7 +6,7 @@ import ./main as program
 import ./samples { steam_valve_json }
 import ./sheet { Sheet }
 
-pub const file_name = "valve.json"
+const file_name = "valve.json"
 
 // Plays the scene on a machine that has a sheet's file with these contents.
 pub fn run_on(contents: [u8], scene: fn()) {
@@ -14,8 +14,8 @@ pub fn run_on(contents: [u8], scene: fn()) {
 }
 
 // Starts the program, and waits for its first screen, which has this text.
-pub fn start(expected: Str, file: Str = file_name) -> HostProcess {
-  app = start_command(file, has_terminal: true)
+pub fn start(expected: Str) -> HostProcess {
+  app = start_command(file_name, has_terminal: true)
   press(app, "", expected)
   app
 }

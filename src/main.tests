@@ -1,4 +1,5 @@
 // These tests run the real main on a fake terminal. Time is simulated, so waiting takes no time.
+import file_details
 import sockets { FakeSignals }
 import system { FakeDisk, FakeEnv, FakeLog, FakeStdin, FakeStdout }
 import unix { FakeTerminal }
@@ -73,13 +74,30 @@ test "a file with a misspelled field is refused with that field's name, and left
   expect Log.lines.any(line => line.contains(field) and line.contains("may be misspelled"))
 }
 
-fn saved_gap_count() -> Size { sheet_file.open("valve.json").1.gaps.size }
+test "a very long name of an unknown field is cut short, and its file is left alone" {
+  run_as_written()
+  contents = "\{\"{"x".repeat(150)}\": 3}"
+  Fs.files["valve.json"] = copy contents.bytes
+  expect main() == 1 and Fs.files["valve.json"] == contents
+  expect Log.lines.any(line => line.contains("\"{"x".repeat(100)}..."))
+}
+
+fn saved_gap_count(path: Path) -> Size { sheet_file.open(path).1.gaps.size }
 
 test "a change that's typed just before quitting is saved" {
   run_as_written()
   Fs.files["valve.json"] = copy steam_valve_json
   Stdin.after(1s, "ddq")
-  expect main() == 0 and saved_gap_count() == 3
+  expect main() == 0 and saved_gap_count("valve.json") == 3
+}
+
+test "a sheet that's opened through a symbolic link is saved where the link points" {
+  run_as_written()
+  Fs.files["original.json"] = copy steam_valve_json
+  file_details.make_symlink("original.json", "valve.json")
+  Stdin.after(1s, "dq")
+  expect main() == 0 and saved_gap_count("original.json") == 4
+  expect file_details.link_target("valve.json") == "original.json"
 }
 
 test "a sheet that can't be saved says so, and is printed at the end" {

@@ -5,7 +5,9 @@ import ./machine {
   file_holds, gaps_on_disk, is_valve_untouched, press, run_on, run_on_valve, screen, sheet_on_disk,
   start,
 }
-import ./samples { lopsided_stem, one_sided_groove, steam_valve, stem_and_seals, valve_with_leeway }
+import ./samples {
+  lopsided_stem, named, one_sided_groove, steam_valve, stem_and_seals, valve_with_leeway,
+}
 import ./sheet_file
 
 test "a change that's on the screen survives a power cut" with scenarios {
@@ -102,6 +104,16 @@ test "a bought-in dimension is made here in the file only after y" with scenario
     saved = sheet_on_disk()
     expect saved.dimensions[0].part.spelling == "STEM"
       and not saved.is_bought_in(saved.dimensions[0].part)
+  })
+}
+
+test "a part stays bought in when its last dimension is deleted" with scenarios {
+  run_on_valve(app => {
+    press(app, "2{down.repeat(8)}d", "Deleted a dimension of seal")
+    saved = sheet_on_disk()
+    expect not saved.has_part(named("seal")) and saved.bought_in.has(named("seal"))
+    press(app, "aSEAL", "Part       SEAL")
+    expect screen(app).lines().any(row => row.words().list().join(" ").contains("SEAL bought in"))
   })
 }
 

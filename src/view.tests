@@ -1,6 +1,20 @@
 // What holds on every page. A page's own tests are beside it, in view/.
+import extra/tui { Style }
+import ./keyboard { clear, left, right }
 import ./samples { lopsided_stem, named, one_sided_groove, steam_valve }
-import ./view/driver { escape, frame_after, pause, type_into }
+import ./view/driver { escape, frame_after, pause, type_into, valve_after }
+
+test "the arrows turn to the dimensions and back" {
+  expect valve_after(right).contains("Dimensions, in mm") and valve_after(right) == valve_after("2")
+  expect valve_after(right + left) == valve_after("")
+}
+
+test "what's spent is bold and red once it's over the budget, and plain until then" {
+  (budget, style) = each(("2.70", Style {}), ("2.69", Style { color: :red, bold: true }))
+  header = frame_after(steam_valve(), "s\rm{clear}{budget}\r").runs()[0]
+  label = header.first_where(run => run.text.contains("Finer machining: 2.70 of {budget}"))
+  expect label?.style == style
+}
 
 test "every change can be undone" {
   var app = App.new(steam_valve())

@@ -1,5 +1,6 @@
 import ../app { App }
 import ../keyboard { clear, down }
+import ../samples { steam_valve }
 import ../sheet { Sheet }
 import ./driver { type_into, valve_after }
 
@@ -15,6 +16,16 @@ test "a flagged gap says where to look" {
   expect competing.contains("+ nut: bonnet top → nut end") and not competing.contains("Estimate")
   expect competing.contains("+ nut: nut step → nut end")
   expect valve_after(down.repeat(4)).contains("Nothing is connected to spring end.")
+}
+
+test "a chain that a deletion has broken says how far each end reaches, until that's undone" {
+  var app = App.new(steam_valve())
+  expect type_into(edit app, "2d").contains("Deleted a dimension of body. Press u to undo.")
+
+  broken = type_into(edit app, "1")
+  expect broken.contains("│Nothing is connected to seat.")
+  expect broken.contains("│Connected to seal face: stem tip, stop,")
+  expect type_into(edit app, "u").contains("Undone: Deleted a dimension of body.")
 }
 
 test "a gap can be edited to have only an upper limit" {

@@ -1,7 +1,7 @@
 import ../keyboard { down }
 import ../samples { steam_valve }
 import ../sheet { Sheet }
-import ./driver { type_into, valve_after }
+import ./driver { screen_after, type_into, valve_after }
 
 test "each gap has its worst case and its estimate, or else just a flag" {
   screen = valve_after("")
@@ -39,4 +39,12 @@ test "a gap's row has all of its name, worst case and verdict, on 60 columns or 
   row = "{name} {look.limits_text(limits, app.analysis.places)} tight or loose"
   for word in row.words() { expect shown.has(word) }
   if width >= 80 { expect shown.has("~100%") }
+}
+
+test "a narrow table leaves out the needs and then the misses, and the details keep the need" {
+  (width, headings) =
+    each((72, "Gap Worst case Verdict Est. misses"), (56, "Gap Worst case Verdict"))
+  screen = screen_after(steam_valve(), "", (width, 24))
+  expect screen.lines()[2].replace("│", "").trim() == headings
+  expect screen.contains("│Needs 1.25 to 1.80")
 }
