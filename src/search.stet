@@ -1,14 +1,14 @@
 // Chooses at most one upgrade for each dimension of a chain. That's a knapsack problem with two
 // goals, one for each of the gap's limits, so taking the best value first isn't always cheapest.
 //
-// The search adds one dimension at a time, and keeps only the plans that no other plan beats.
+// The search adds one dimension at a time, and keeps only the combinations that no other beats.
 part proofs/search
 
 import ./tighten { Change }
 import ./units { Mm, Money }
 import ./worst_case { Excess }
 
-const default_max_plans = 500_000
+const default_max_combinations = 500_000
 
 // The cost is below zero if the finer tolerance is quoted for less than the present one.
 pub data Upgrade { change: Change, cost: Money, raises_low: Mm, lowers_high: Mm }
@@ -54,29 +54,29 @@ pub fn Upgrade.leaves(self, excess: Excess) -> Excess {
 // How far this moves the sum of the gap's limits, which is twice the middle of its range.
 fn Upgrade.drift(self) -> Mm { @raises_low - @lowers_high }
 
-// Plans share their earlier upgrades, so each has only the index of its last step.
-data Plan { cost: Money, excess: Excess, drift: Mm, last_step: Size? }
+// Combinations share their earlier upgrades, so each has only the index of its last step.
+data Combination { cost: Money, excess: Excess, drift: Mm, last_step: Size? }
 data Step { upgrade: Upgrade, previous: Size? }
 
-// A plan that takes one more upgrade, or none. It only gets a step if it's kept.
-data Candidate { plan: Plan, choice: Size? }
+// A combination that takes one more upgrade, or none. It only gets a step if it's kept.
+data Candidate { combination: Combination, choice: Size? }
 
-type Plans {
+type Combinations {
   // Cheapest first.
-  best: List<Plan>,
-  // This is false if there were too many plans to keep, so that a better one may have been dropped.
+  best: List<Combination>,
+  // This is false if there were too many to keep, so that a better one may have been dropped.
   is_exhaustive: Bool,
   steps: List<Step>,
 }
 
-fn Plans.upgrades(self, plan: Plan) -> List<Upgrade> {
-  proved require are_linked(@steps), is_before(plan.last_step, @steps.size)
+fn Combinations.upgrades(self, combination: Combination) -> List<Upgrade> {
+  proved require are_linked(@steps), is_before(combination.last_step, @steps.size)
 
-  claim result == trail(@steps, plan.last_step)
+  claim result == trail(@steps, combination.last_step)
 
-  var upgrades = List<Upgrade>(), next = plan.last_step
+  var upgrades = List<Upgrade>(), next = combination.last_step
   while next is some(at) {
-    invariant trail(@steps, next) + upgrades.reversed() == trail(@steps, plan.last_step)
+    invariant trail(@steps, next) + upgrades.reversed() == trail(@steps, combination.last_step)
 
     upgrades.push(@steps[at].upgrade)
     next = @steps[at].previous
@@ -85,7 +85,7 @@ fn Plans.upgrades(self, plan: Plan) -> List<Upgrade> {
   upgrades.reversed()
 }
 
-// What a plan may cost, and where it may leave the middle of the gap's range. None is no limit.
+// What a combination may cost, and where it may leave the gap's middle. None is no limit.
 pub data Bounds { max_cost: Money?, min_drift: Mm?, max_drift: Mm? }
 
 pub spec fn Bounds.contain(self, sums: Totals) -> Bool {
@@ -94,13 +94,16 @@ pub spec fn Bounds.contain(self, sums: Totals) -> Bool {
     and (@min_drift?.units else drift) <= drift <= (@max_drift?.units else drift)
 }
 
-fn Bounds.can_afford(self, plan: Plan) -> Bool { plan.cost <= (@max_cost else plan.cost) }
-
-fn Bounds.allow(self, plan: Plan) -> Bool {
-  @can_afford(plan) and (@min_drift else plan.drift) <= plan.drift <= (@max_drift else plan.drift)
+fn Bounds.can_afford(self, combination: Combination) -> Bool {
+  combination.cost <= (@max_cost else combination.cost)
 }
 
-// The bounds that a plan has to be in already, if one of these upgrades is to bring it into ours.
+fn Bounds.allow(self, combination: Combination) -> Bool {
+  drift = combination.drift
+  @can_afford(combination) and (@min_drift else drift) <= drift <= (@max_drift else drift)
+}
+
+// The bounds that a combination must be in already, if one of these is to bring it into ours.
 fn Bounds.before(self, upgrades: [Upgrade]) -> Bounds {
   claim result.lead_to(self, upgrades)
 
@@ -118,7 +121,7 @@ fn Bounds.before(self, upgrades: [Upgrade]) -> Bounds {
   }
 }
 
-// The bounds on a plan that has made each choice, and has the later ones still to make.
+// The bounds on a combination that has made each choice, and has the later ones still to make.
 fn Bounds.after_each(self, choices: [List<Upgrade>]) -> List<Bounds> {
   claim are_stages(result, self, choices)
 
@@ -127,24 +130,25 @@ fn Bounds.after_each(self, choices: [List<Upgrade>]) -> List<Bounds> {
   all
 }
 
-pub data Outcome {
-  // The plan within the bounds that leaves the least excess, and is the cheapest that does.
+pub data SearchResult {
+  // The combination within the bounds that leaves the least excess, and is the cheapest that does.
   closest: List<Upgrade>?,
-  // The cost of the cheapest plan that leaves no excess, whatever the bounds.
+  // The cost of the cheapest combination that leaves no excess, whatever the bounds.
   cure_cost: Money?,
   // If this is false, there may be better ones.
   is_exhaustive: Bool,
 }
 
-// A plan that's dropped as beaten may be the best one within the bounds, if what beat it drifts out
-// of them. Allowing for that takes many more plans, so it's left to a second search. That also runs
-// if the first is cut short, since it spends no room on plans that are over the budget.
+// A combination that's dropped as beaten may be the best one within the bounds, if what beat it
+// drifts out of them. Allowing for that takes many more combinations, so it's left to a second
+// search. That also runs if the first is cut short, since it spends no room on combinations that
+// are over the budget.
 pub fn closest(
   choices: [List<Upgrade>],
   excess: Excess,
   bounds: Bounds,
-  max_plans: Size = default_max_plans,
-) -> Outcome {
+  max_combinations: Size = default_max_combinations,
+) -> SearchResult {
   proved require excess.under >= 0 and excess.over >= 0
 
   claim if result.closest is some(taken) {
@@ -174,61 +178,63 @@ pub fn closest(
     }
   }
 
-  free = plans(choices, excess, max_plans: max_plans)
-  allowed = closest_of(free.best.filter(plan => bounds.allow(plan)))
-  var outcome = Outcome {
-    closest: allowed.map(plan => free.upgrades(plan)),
-    cure_cost: closest_of(free.best.filter(plan => plan.excess.total() == 0))?.cost,
+  free = best_combinations(choices, excess, max_combinations: max_combinations)
+  allowed = closest_of(free.best.filter(each => bounds.allow(each)))
+  var found = SearchResult {
+    closest: allowed.map(each => free.upgrades(each)),
+    cure_cost: closest_of(free.best.filter(each => each.excess.total() == 0))?.cost,
     is_exhaustive: free.is_exhaustive,
   }
 
-  affordable = closest_of(free.best.filter(plan => bounds.can_afford(plan)))
-  if free.is_exhaustive and allowed == affordable { return outcome }
+  affordable = closest_of(free.best.filter(each => bounds.can_afford(each)))
+  if free.is_exhaustive and allowed == affordable { return found }
 
   // If this search is cut short, the first may still have done better.
-  bounded = plans(choices, excess, bounds, max_plans)
-  if not bounded.is_exhaustive { outcome.is_exhaustive = false }
-  better = closest_of(bounded.best.filter(plan => bounds.allow(plan))) else return outcome
-  if allowed is some(plan) and plan.rank() <= better.rank() { return outcome }
-  Outcome { ..outcome, closest: bounded.upgrades(better) }
+  bounded = best_combinations(choices, excess, bounds, max_combinations)
+  if not bounded.is_exhaustive { found.is_exhaustive = false }
+  better = closest_of(bounded.best.filter(each => bounds.allow(each))) else return found
+  if allowed is some(combination) and combination.rank() <= better.rank() { return found }
+  SearchResult { ..found, closest: bounded.upgrades(better) }
 }
 
-fn Plan.rank(self) -> (Mm, Money) { (@excess.total(), @cost) }
+fn Combination.rank(self) -> (Mm, Money) { (@excess.total(), @cost) }
 
-fn closest_of(plans: [Plan]) -> Plan? {
-  claim if result is some(best) { plans.has(best) }
-  claim every plan in plans { result is some(best) and best.is_as_good_as(plan) }
+fn closest_of(combinations: [Combination]) -> Combination? {
+  claim if result is some(best) { combinations.has(best) }
+  claim every combination in combinations {
+    result is some(best) and best.is_as_good_as(combination)
+  }
 
-  plans.min_by(plan => plan.rank())
+  combinations.min_by(each => each.rank())
 }
 
-// `choices` has the upgrades of each dimension. `max_plans` is shared among the dimensions, or
-// among the upgrades of one that has more than that, since each is tried on every plan.
-fn plans(
+// `choices` has the upgrades of each dimension. `max_combinations` is shared among the dimensions,
+// or among the upgrades of one that has more than that, since each is tried on every combination.
+fn best_combinations(
   choices: [List<Upgrade>],
   excess: Excess,
   bounds: Bounds? = none,
-  max_plans: Size = default_max_plans,
-) -> Plans {
+  max_combinations: Size = default_max_combinations,
+) -> Combinations {
   proved require excess.under >= 0 and excess.over >= 0
 
   claim are_linked(result.steps)
-  claim every plan in result.best { is_real(plan, result.steps, choices, excess) }
+  claim every combination in result.best { is_real(combination, result.steps, choices, excess) }
   claim if result.is_exhaustive { miss_nothing(result.best, choices, excess, bounds) }
 
   // However long a price list is, trying it doesn't take more room than was allowed.
   claim before candidates(tried, priced) {
-    tried.size <= 2 or tried.size * priced.size <= max_plans
+    tried.size <= 2 or tried.size * priced.size <= max_combinations
   }
 
   most_upgrades = choices.map(upgrades => upgrades.size).max() else 0
-  room = max(max_plans / max(max(choices.size, most_upgrades), 1), 2)
+  room = max(max_combinations / max(max(choices.size, most_upgrades), 1), 2)
   bounds_after = bounds.map(last => last.after_each(choices))
-  var best: List<Plan> = [Plan { cost: 0, excess, drift: 0, last_step: none }]
+  var best: List<Combination> = [Combination { cost: 0, excess, drift: 0, last_step: none }]
   var steps = List<Step>(), is_exhaustive = true
   for at, upgrades in choices {
     invariant are_linked(steps) and best.size <= room
-    invariant every plan in best { is_real(plan, steps, choices[..at], excess) }
+    invariant every combination in best { is_real(combination, steps, choices[..at], excess) }
     invariant if is_exhaustive {
       miss_nothing(best, choices[..at], excess, stage(bounds_after, at))
     }
@@ -271,47 +277,50 @@ fn plans(
     }
   }
 
-  Plans { best, is_exhaustive, steps }
+  Combinations { best, is_exhaustive, steps }
 }
 
-// Makes the candidates into plans, with a new step for each that takes an upgrade.
-fn recorded(kept: [Candidate], upgrades: [Upgrade], edit steps: List<Step>) -> List<Plan> {
+// Makes the candidates into combinations, with a new step for each that takes an upgrade.
+fn recorded(kept: [Candidate], upgrades: [Upgrade], edit steps: List<Step>) -> List<Combination> {
   claim (old steps).is_prefix_of(steps) and result.size == kept.size
   claim every k in 0..kept.size { is_recorded(kept[k], result[k], upgrades, steps) }
   claim every i in (old steps).size..steps.size {
-    any candidate in kept { steps[i].previous == candidate.plan.last_step }
+    any candidate in kept { steps[i].previous == candidate.combination.last_step }
   }
 
-  var plans = List<Plan>()
+  var combinations = List<Combination>()
   for candidate in kept {
-    var plan = candidate.plan
+    var combination = candidate.combination
     if candidate.choice is some(choice) {
-      steps.push(Step { upgrade: upgrades[choice], previous: plan.last_step })
-      plan.last_step = steps.size - 1
+      steps.push(Step { upgrade: upgrades[choice], previous: combination.last_step })
+      combination.last_step = steps.size - 1
     }
 
-    plans.push(plan)
+    combinations.push(combination)
   }
 
-  plans
+  combinations
 }
 
 // Those that take nothing come first, so that they win a tie.
-fn candidates(plans: [Plan], upgrades: [Upgrade]) -> List<Candidate> {
-  claim every candidate in result { follows(candidate, plans, upgrades) }
-  claim tries_everything(result, plans, upgrades)
+fn candidates(combinations: [Combination], upgrades: [Upgrade]) -> List<Candidate> {
+  claim every candidate in result { follows(candidate, combinations, upgrades) }
+  claim tries_everything(result, combinations, upgrades)
 
-  var all = plans.map(plan => Candidate { plan, choice: none })
+  var all = combinations.map(combination => Candidate { combination, choice: none })
   for choice, upgrade in upgrades {
-    for at, plan in plans {
-      invariant tries_everything(all, plans, upgrades[..choice])
+    for at, combination in combinations {
+      invariant tries_everything(all, combinations, upgrades[..choice])
       invariant every k in 0..at {
-        any each in all { each.plan.is_upgraded(plans[k], upgrade) }
+        any each in all { each.combination.is_upgraded(combinations[k], upgrade) }
       }
 
-      (cost, excess) = (plan.cost + upgrade.cost, upgrade.leaves(plan.excess))
-      drift = plan.drift + upgrade.drift()
-      all.push(Candidate { plan: Plan { ..plan, cost, excess, drift }, choice })
+      (cost, excess) = (combination.cost + upgrade.cost, upgrade.leaves(combination.excess))
+      drift = combination.drift + upgrade.drift()
+      all.push(Candidate {
+        combination: Combination { ..combination, cost, excess, drift },
+        choice,
+      })
     }
   }
 
@@ -322,16 +331,18 @@ fn candidates(plans: [Plan], upgrades: [Upgrade]) -> List<Candidate> {
 fn unbeaten(take all: List<Candidate>) -> List<Candidate> {
   claim every candidate in result { (old all).has(candidate) }
   claim every candidate in old all {
-    any each in result { each.plan.beats(candidate.plan, false) }
+    any each in result { each.combination.beats(candidate.combination, false) }
   }
 
-  all.sort_by(each => (each.plan.cost, each.plan.excess.under, each.plan.excess.over))
+  all.sort_by(
+    each => (each.combination.cost, each.combination.excess.under, each.combination.excess.over)
+  )
 
-  // The least excesses of the cheaper plans. Along it, `under` rises and `over` falls.
+  // The least excesses of the cheaper combinations. Along it, `under` rises and `over` falls.
   var frontier = List<Excess>(), kept = List<Candidate>()
   for at, candidate in all {
     invariant every least in frontier {
-      any each in kept { each.plan.excess == least }
+      any each in kept { each.combination.excess == least }
     }
 
     invariant every each in kept {
@@ -339,10 +350,10 @@ fn unbeaten(take all: List<Candidate>) -> List<Candidate> {
     }
 
     invariant every k in 0..at {
-      any each in kept { each.plan.beats(all[k].plan, false) }
+      any each in kept { each.combination.beats(all[k].combination, false) }
     }
 
-    excess = candidate.plan.excess
+    excess = candidate.combination.excess
     after = frontier.partition_point(each => each.under <= excess.under)
     if after > 0 and frontier[after - 1].over <= excess.over { continue }
 
@@ -361,31 +372,33 @@ fn unbeaten(take all: List<Candidate>) -> List<Candidate> {
 fn unbeaten_within(take all: List<Candidate>, bounds: Bounds) -> List<Candidate> {
   claim every candidate in result { (old all).has(candidate) }
   claim every candidate in old all {
-    if bounds.has_room_for(candidate.plan) {
-      any each in result { each.plan.beats(candidate.plan, true) }
+    if bounds.has_room_for(candidate.combination) {
+      any each in result { each.combination.beats(candidate.combination, true) }
     }
   }
 
-  all.retain(each => bounds.allow(each.plan))
-  groups = all.group_by(each => each.plan.drift)
+  all.retain(each => bounds.allow(each.combination))
+  groups = all.group_by(each => each.combination.drift)
   var kept = List<Candidate>()
   for drift, alike in groups {
     invariant every each in kept { all.has(each) }
     invariant every candidate in all {
-      _rest.has(candidate.plan.drift) or any each in kept { each.plan.beats(candidate.plan, true) }
+      _rest.has(candidate.combination.drift)
+        or any each in kept { each.combination.beats(candidate.combination, true) }
     }
 
-    prove every each in alike { each.plan.drift == drift and all.has(each) }
-    prove every each in all { each.plan.drift != drift or alike.has(each) }
+    prove every each in alike { each.combination.drift == drift and all.has(each) }
+    prove every each in all { each.combination.drift != drift or alike.has(each) }
     kept.append(unbeaten(alike))
   }
 
-  kept.sorted_by(each => each.plan.cost)
+  kept.sorted_by(each => each.combination.cost)
 }
 
 // Keeps the cheapest, and of each two that follow it, the one that leaves less excess.
 fn thinned(all: [Candidate]) -> List<Candidate> {
   claim every candidate in result { all.has(candidate) }
 
-  all[..1] + all[1..].chunks(2).filter_map(pair => pair.min_by(each => each.plan.excess.total()))
+  all[..1]
+    + all[1..].chunks(2).filter_map(pair => pair.min_by(each => each.combination.excess.total()))
 }

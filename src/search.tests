@@ -16,7 +16,7 @@ fn random_choices(edit rng: random.Rng, count: Size) -> List<List<Upgrade>> {
   }))
 }
 
-fn outcome(upgrades: [Upgrade], excess: Excess) -> (Money, Mm, Mm) {
+fn cost_and_excess(upgrades: [Upgrade], excess: Excess) -> (Money, Mm, Mm) {
   (
     upgrades.sum(each => each.cost),
     max(excess.under - upgrades.sum(each => each.raises_low), 0),
@@ -26,46 +26,50 @@ fn outcome(upgrades: [Upgrade], excess: Excess) -> (Money, Mm, Mm) {
 
 test "the best value for money isn't always part of the cheapest cure" {
   choices = [[upgrade(0, 3, 4, 0)], [upgrade(1, 5, 5, 0)]].map(each => copy each[..])
-  found = plans(choices, Excess { under: 5, over: 0 })
-  expect found.best.map(plan => found.upgrades(plan)) == [[], choices[0], choices[1]]
+  found = best_combinations(choices, Excess { under: 5, over: 0 })
+  expect found.best.map(combination => found.upgrades(combination)) == [[], choices[0], choices[1]]
 }
 
-test "no combination of upgrades beats the plans that are found" {
+test "no combination of upgrades beats those that are found" {
   var rng = random.new(1)
   for _ in 0..200 {
     choices = random_choices(edit rng, rng.below(6))
     excess = Excess { under: Mm(rng.below(20)), over: Mm(rng.below(20)) }
-    found = plans(choices, excess)
+    found = best_combinations(choices, excess)
     expect found.is_exhaustive
 
-    var combinations: List<List<Upgrade>> = [[]]
+    var every_way: List<List<Upgrade>> = [[]]
     for upgrades in choices {
-      combinations += combinations.flat_map(taken => upgrades.map(each => taken + [each]))
+      every_way += every_way.flat_map(taken => upgrades.map(each => taken + [each]))
     }
 
-    for plan in found.best {
-      taken = found.upgrades(plan)
-      expect combinations.has(taken)
-      expect outcome(taken, excess) == (plan.cost, plan.excess.under, plan.excess.over)
+    for combination in found.best {
+      taken = found.upgrades(combination)
+      expect every_way.has(taken)
+      expect cost_and_excess(taken, excess)
+        == (combination.cost, combination.excess.under, combination.excess.over)
     }
 
-    for taken in combinations {
-      (cost, under, over) = outcome(taken, excess)
-      expect found.best.any(plan => {
-        plan.cost <= cost and plan.excess.under <= under and plan.excess.over <= over
+    for taken in every_way {
+      (cost, under, over) = cost_and_excess(taken, excess)
+      expect found.best.any(combination => {
+        combination.cost <= cost
+          and combination.excess.under <= under
+          and combination.excess.over <= over
       })
     }
   }
 }
 
-test "a search that's cut short says so, and its plans still add up" {
+test "a search that's cut short says so, and its combinations still add up" {
   var rng = random.new(2)
   excess = Excess { under: 40, over: 40 }
-  found = plans(random_choices(edit rng, 30), excess, max_plans: 300)
+  found = best_combinations(random_choices(edit rng, 30), excess, max_combinations: 300)
   expect not found.is_exhaustive and found.best.size <= 10
-  expect found.best.any(plan => plan.excess.total() == 0)
-  for plan in found.best {
-    expect outcome(found.upgrades(plan), excess) == (plan.cost, plan.excess.under, plan.excess.over)
+  expect found.best.any(combination => combination.excess.total() == 0)
+  for combination in found.best {
+    expect cost_and_excess(found.upgrades(combination), excess)
+      == (combination.cost, combination.excess.under, combination.excess.over)
   }
 }
 
@@ -80,10 +84,10 @@ test "a search that's cut short says so, and still keeps to its bounds" {
     expect full.is_exhaustive
 
     taken = short.closest else []
-    (cost, under, over) = outcome(taken, excess)
+    (cost, under, over) = cost_and_excess(taken, excess)
     expect cost <= 20 and -1 <= drift_of(taken) <= 1
 
-    (best_cost, best_under, best_over) = outcome(full.closest else [], excess)
+    (best_cost, best_under, best_over) = cost_and_excess(full.closest else [], excess)
     if (under + over, cost) != (best_under + best_over, best_cost) {
       expect not short.is_exhaustive
       cut_short += 1
@@ -114,16 +118,16 @@ test "if there's room for all that's affordable, the best of it is found" (seed:
 }
 
 fn rank_of(upgrades: [Upgrade], excess: Excess) -> (Mm, Money) {
-  (cost, under, over) = outcome(upgrades, excess)
+  (cost, under, over) = cost_and_excess(upgrades, excess)
   (under + over, cost)
 }
 
-test "long price lists don't multiply the plans that are held at once" {
-  // Each price is just what it gains, so no plan beats another.
+test "long price lists don't multiply the combinations that are held at once" {
+  // Each price is just what it gains, so no combination beats another.
   choices = [1, 30, 900].map(step => {
     List.filled_by(29, at => upgrade(0, step * (at + 1), step * (at + 1), 0))
   })
 
-  found = plans(choices, Excess { under: 30_000, over: 0 }, max_plans: 3000)
+  found = best_combinations(choices, Excess { under: 30_000, over: 0 }, max_combinations: 3000)
   expect found.best.size * 29 <= 3000
 }

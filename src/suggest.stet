@@ -20,7 +20,7 @@ pub type Kind =
 pub data Suggestion { kind: Kind, changes: List<Change>, cost: Money, excess: Mm }
 
 pub data Advice {
-  // The best plan, and then the single changes.
+  // The best combination, and then the single changes.
   suggestions: List<Suggestion>,
   // What it would cost to make the gap fit, whatever the budget. It's none if no way was found.
   cure_cost: Money?,
@@ -135,16 +135,16 @@ pub fn advise(sheet: Sheet, links: [Link], need: Need) -> Advice {
   if found.closest is some(taken) {
     proof empty_choices_are_ignored(taken, choices)
     proof selection_adds_up(taken, sheet, links, choices, links.size)
-    if consider(taken, limits, need) is some(plan) {
-      suggestions.retain(single => single.changes != plan.changes)
-      suggestions.insert(0, plan)
+    if consider(taken, limits, need) is some(best) {
+      suggestions.retain(single => single.changes != best.changes)
+      suggestions.insert(0, best)
     }
   }
 
   Advice { suggestions, cure_cost: found.cure_cost, is_exhaustive: found.is_exhaustive }
 }
 
-// A plan has to keep to the budget, and leave the middle of the gap's range within its need.
+// A suggestion has to keep to the budget, and leave the middle of the gap's range within its need.
 fn bounds_for(sheet: Sheet, limits: Limits, need: Need) -> Bounds {
   claim are_bounds(result, sheet, limits.low.units + limits.high.units, need)
 

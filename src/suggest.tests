@@ -83,22 +83,22 @@ fn random_sheet(edit rng: random.Rng) -> Sheet {
 }
 
 // Every sheet that could be had by finer machining of the workshop's own parts.
-fn every_outcome(sheet: Sheet) -> List<Sheet> {
-  var outcomes: List<Sheet> = [sheet]
+fn every_tightening(sheet: Sheet) -> List<Sheet> {
+  var sheets: List<Sheet> = [sheet]
   for index, drawn in sheet.dimensions {
     if sheet.bought_in.has(drawn.part) { continue }
     (lower, upper) = (drawn.tolerance.lower, drawn.tolerance.upper)
-    for before in copy outcomes {
+    for before in copy sheets {
       for offer in drawn.offers {
         if offer.tolerance.lower < lower or offer.tolerance.upper > upper { continue }
         var after = copy before
         after.dimensions[index].tolerance = offer.tolerance
-        outcomes.push(after)
+        sheets.push(after)
       }
     }
   }
 
-  outcomes
+  sheets
 }
 
 fn most_to_spend(sheet: Sheet) -> Money { max(sheet.spent(), sheet.budget else 1000) }
@@ -122,7 +122,7 @@ test "suggestions can be accepted and do as they say, and no cure is cheaper" {
       expect worst_case.limits(after.dimensions, links).excess(need).total() == each.excess
     }
 
-    cheapest = every_outcome(sheet)
+    cheapest = every_tightening(sheet)
       .filter(after => worst_case.limits(after.dimensions, links).verdict(need) is :fits)
       .map(after => after.spent())
       .min()
@@ -188,11 +188,11 @@ test "suggestions agree with trying every combination, for lopsided tolerances" 
     count = 1 + rng.below(5)
     (sheet, need) = (lopsided_sheet(edit rng, count), random_need(edit rng))
     chain = List.filled_by(count, index => Link { index, adds: rng.below(2) == 0 })
-    (advice, outcomes) = (advise(sheet, chain, need), every_outcome(sheet))
+    (advice, sheets) = (advise(sheet, chain, need), every_tightening(sheet))
     expect advice.is_exhaustive
 
     // The first comes closest, and is the cheapest of those that do.
-    best = outcomes.filter_map(after => rating(sheet, after, chain, need)).min()
+    best = sheets.filter_map(after => rating(sheet, after, chain, need)).min()
     expect advice.suggestions.first().map(first => (first.excess, first.cost)) == best
     if advice.suggestions.first() is some(first) {
       expect first.kind == if first.excess == 0 { :cure } else { :closest }
@@ -205,7 +205,7 @@ test "suggestions agree with trying every combination, for lopsided tolerances" 
     }
 
     // Every single change that helps is there too, with the best value for money first.
-    for after in outcomes {
+    for after in sheets {
       if count_changed(sheet, after) == 1 and rating(sheet, after, chain, need) is not none {
         expect offered.has(after)
       }

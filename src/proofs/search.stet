@@ -1,4 +1,4 @@
-// Why the search's plans can be carried out and add up as they say, and why it misses none.
+// Why the search's combinations can be carried out and add up as they say, and why it misses none.
 part of search
 
 spec fn is_before(step: Size?, count: Int) -> Bool { (step else -1) < count }
@@ -14,22 +14,27 @@ spec fn trail(steps: [Step], last: Size?) -> [Upgrade] {
   trail(steps[..at], step.previous) + [step.upgrade]
 }
 
-spec fn Plan.has_totals(self, sums: Totals, excess: Excess) -> Bool {
+spec fn Combination.has_totals(self, sums: Totals, excess: Excess) -> Bool {
   @cost.units == sums.cost
     and @excess.under.units == max(excess.under.units - sums.raises_low, 0)
     and @excess.over.units == max(excess.over.units - sums.lowers_high, 0)
     and @drift.units == sums.raises_low - sums.lowers_high
 }
 
-// Whether a plan stands for a selection from these choices, and has its figures.
-spec fn is_real(plan: Plan, steps: [Step], choices: [List<Upgrade>], excess: Excess) -> Bool {
-  taken = trail(steps, plan.last_step)
-  is_before(plan.last_step, steps.size)
+// Whether a combination stands for a selection from these choices, and has its figures.
+spec fn is_real(
+  combination: Combination,
+  steps: [Step],
+  choices: [List<Upgrade>],
+  excess: Excess,
+) -> Bool {
+  taken = trail(steps, combination.last_step)
+  is_before(combination.last_step, steps.size)
     and is_selection(taken, choices)
-    and plan.has_totals(totals(taken), excess)
+    and combination.has_totals(totals(taken), excess)
 }
 
-spec fn Plan.is_upgraded(self, before: Plan, upgrade: Upgrade) -> Bool {
+spec fn Combination.is_upgraded(self, before: Combination, upgrade: Upgrade) -> Bool {
   @last_step == before.last_step
     and @cost.units == before.cost.units + upgrade.cost.units
     and @excess.under.units == max(before.excess.under.units - upgrade.raises_low.units, 0)
@@ -37,25 +42,31 @@ spec fn Plan.is_upgraded(self, before: Plan, upgrade: Upgrade) -> Bool {
     and @drift.units == before.drift.units + upgrade.raises_low.units - upgrade.lowers_high.units
 }
 
-spec fn follows(candidate: Candidate, plans: [Plan], upgrades: [Upgrade]) -> Bool {
-  choice = candidate.choice else return plans.has(candidate.plan)
-  choice < upgrades.size
-    and any plan in plans { candidate.plan.is_upgraded(plan, upgrades[choice]) }
+spec fn follows(candidate: Candidate, combinations: [Combination], upgrades: [Upgrade]) -> Bool {
+  choice = candidate.choice else return combinations.has(candidate.combination)
+  choice < upgrades.size and any combination in combinations {
+    candidate.combination.is_upgraded(combination, upgrades[choice])
+  }
 }
 
-spec fn is_recorded(candidate: Candidate, plan: Plan, upgrades: [Upgrade], steps: [Step]) -> Bool {
-  choice = candidate.choice else return plan == candidate.plan
-  plan == Plan { ..candidate.plan, last_step: plan.last_step }
-    and plan.last_step is some(at)
+spec fn is_recorded(
+  candidate: Candidate,
+  combination: Combination,
+  upgrades: [Upgrade],
+  steps: [Step],
+) -> Bool {
+  choice = candidate.choice else return combination == candidate.combination
+  combination == Combination { ..candidate.combination, last_step: combination.last_step }
+    and combination.last_step is some(at)
     and steps.get(at) is some(step)
     and upgrades.get(choice) == step.upgrade
-    and step.previous == candidate.plan.last_step
+    and step.previous == candidate.combination.last_step
 }
 
 proof fn stays_real(
   candidate: Candidate,
-  plan: Plan,
-  earlier: [Plan],
+  combination: Combination,
+  earlier: [Combination],
   known: [Step],
   steps: [Step],
   choices: [List<Upgrade>],
@@ -64,67 +75,75 @@ proof fn stays_real(
   require choices.size > 0, known.is_prefix_of(steps), are_linked(steps)
   require every each in earlier { is_real(each, known, choices[..choices.size - 1], excess) }
   require follows(candidate, earlier, choices[choices.size - 1])
-  require is_recorded(candidate, plan, choices[choices.size - 1], steps)
+  require is_recorded(candidate, combination, choices[choices.size - 1], steps)
 
-  claim is_real(plan, steps, choices, excess)
+  claim is_real(combination, steps, choices, excess)
 }
 
-spec fn Plan.beats(self, other: Plan, needs_same_drift: Bool) -> Bool {
+spec fn Combination.beats(self, other: Combination, needs_same_drift: Bool) -> Bool {
   @cost <= other.cost
     and @excess.under <= other.excess.under
     and @excess.over <= other.excess.over
     and (@drift == other.drift or not needs_same_drift)
 }
 
-spec fn Plan.is_as_good_as(self, other: Plan) -> Bool {
+spec fn Combination.is_as_good_as(self, other: Combination) -> Bool {
   left = @excess.under.units + @excess.over.units
   other_left = other.excess.under.units + other.excess.over.units
   left < other_left or (left == other_left and @cost <= other.cost)
 }
 
-// Whether this plan does at least as well in every way as upgrades with these totals.
-spec fn Plan.matches(self, sums: Totals, excess: Excess, needs_same_drift: Bool) -> Bool {
+// Whether this combination does at least as well in every way as upgrades with these totals.
+spec fn Combination.matches(self, sums: Totals, excess: Excess, needs_same_drift: Bool) -> Bool {
   @cost.units <= sums.cost
     and @excess.under.units <= max(excess.under.units - sums.raises_low, 0)
     and @excess.over.units <= max(excess.over.units - sums.lowers_high, 0)
     and (@drift.units == sums.raises_low - sums.lowers_high or not needs_same_drift)
 }
 
-spec fn Bounds.has_room_for(self, plan: Plan) -> Bool {
-  plan.cost <= (@max_cost else plan.cost)
-    and (@min_drift else plan.drift) <= plan.drift <= (@max_drift else plan.drift)
+spec fn Bounds.has_room_for(self, combination: Combination) -> Bool {
+  combination.cost <= (@max_cost else combination.cost)
+    and (@min_drift else combination.drift)
+      <= combination.drift
+      <= (@max_drift else combination.drift)
 }
 
 spec fn fits_in(sums: Totals, bounds: Bounds?) -> Bool {
   if bounds is some(limits) { limits.contain(sums) } else { true }
 }
 
-// Whether every selection that's within the bounds has a plan that does at least as well.
+// Whether every selection that's within the bounds has a combination that does at least as well.
 spec fn miss_nothing(
-  plans: [Plan],
+  combinations: [Combination],
   choices: [List<Upgrade>],
   excess: Excess,
   bounds: Bounds?,
 ) -> Bool {
   every taken: List<Upgrade> {
     if is_selection(taken, choices) and fits_in(totals(taken), bounds) {
-      any plan in plans { plan.matches(totals(taken), excess, bounds is not none) }
+      any combination in combinations {
+        combination.matches(totals(taken), excess, bounds is not none)
+      }
     }
   }
 }
 
-spec fn tries_everything(all: [Candidate], plans: [Plan], upgrades: [Upgrade]) -> Bool {
-  (every plan in plans {
-    any each in all { each.plan == plan }
+spec fn tries_everything(
+  all: [Candidate],
+  combinations: [Combination],
+  upgrades: [Upgrade],
+) -> Bool {
+  (every combination in combinations {
+    any each in all { each.combination == combination }
   })
     and every upgrade in upgrades {
-      every plan in plans {
-        any each in all { each.plan.is_upgraded(plan, upgrade) }
+      every combination in combinations {
+        any each in all { each.combination.is_upgraded(combination, upgrade) }
       }
     }
 }
 
-// Whether a plan is within these bounds if it's within `next` once this has been added.
+// Whether a combination is within these bounds if it's within `next` once this has been added.
 spec fn Bounds.leave_room(self, next: Bounds, cost: Int, drift: Int) -> Bool {
   (if @max_cost is some(a) { next.max_cost is some(b) and b.units - cost <= a.units } else { true })
     and (if @min_drift is some(a) {
@@ -151,18 +170,19 @@ spec fn are_stages(all: [Bounds], last: Bounds, choices: [List<Upgrade>]) -> Boo
     and every at in 1..choices.size { all[at - 1].lead_to(all[at], choices[at]) }
 }
 
-// The bounds on a plan that has made this many choices.
+// The bounds on a combination that has made this many choices.
 spec fn stage(bounds_after: List<Bounds>?, count: Int) -> Bounds? {
   all = bounds_after else return none
   all.get(count - 1) else Bounds { max_cost: none, min_drift: none, max_drift: none }
 }
 
 // A selection either skips the last choice or takes one of its upgrades. The rest of it has a match
-// among the earlier plans, so the whole has one among the candidates, and then among the best.
+// among the earlier combinations, so the whole has one among the candidates, and then among the
+// best.
 proof fn still_miss_nothing(
-  earlier: [Plan],
+  earlier: [Combination],
   all: [Candidate],
-  best: [Plan],
+  best: [Combination],
   choices: [List<Upgrade>],
   excess: Excess,
   before: Bounds?,
@@ -173,8 +193,8 @@ proof fn still_miss_nothing(
   require (before is none) == (after is none)
   require if before is some(a) and after is some(b) { a.lead_to(b, choices[choices.size - 1]) }
   require every each in all {
-    (after is some(bounds) and not bounds.has_room_for(each.plan))
-      or any plan in best { plan.beats(each.plan, after is not none) }
+    (after is some(bounds) and not bounds.has_room_for(each.combination))
+      or any combination in best { combination.beats(each.combination, after is not none) }
   }
 
   claim miss_nothing(best, choices, excess, after)
