@@ -126,7 +126,7 @@ fn random_sheet(edit rng: random.Rng) -> Sheet {
   sheet
 }
 
-// The rest is a model of the ticket's words, which tries every plan.
+// The rest is a slow model of the plan's rules in README.md and NOTES.md, which tries every plan.
 
 // A dimension as a plan might leave it.
 data Variant { low: Mm, high: Mm, cost: Money, moved: Mm, is_tightened: Bool }
@@ -165,7 +165,7 @@ fn variants_of(analysis: Analysis, index: Size) -> List<Variant> {
 }
 
 // How far the gap is under its need, and how far over.
-fn misses(variants: [Variant], links: [Link], need: Need) -> (Mm, Mm) {
+fn excess_of(variants: [Variant], links: [Link], need: Need) -> (Mm, Mm) {
   var low: Mm = 0, high: Mm = 0
   for link in links {
     low += if link.adds { variants[link.index].low } else { -variants[link.index].high }
@@ -184,7 +184,7 @@ fn rank(analysis: Analysis, now: [Variant], after: [Variant]) -> Rank? {
   for at, finding in analysis.findings {
     :one(links) = finding else continue
     need = analysis.sheet.gaps[at].need
-    (was, turns_to) = (misses(now, links, need), misses(after, links, need))
+    (was, turns_to) = (excess_of(now, links, need), excess_of(after, links, need))
     if turns_to.0 > was.0 or turns_to.1 > was.1 { return none }
     if turns_to == (0, 0) { fitting += 1 }
   }

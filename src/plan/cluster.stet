@@ -79,14 +79,14 @@ fn choices_for(sheet: Sheet, index: Size) -> List<Choice> {
 }
 
 fn cluster_of(sheet: Sheet, stacks: [Stack]) -> Cluster {
-  // Each dimension's place among the members.
-  var places = Map<Size, Size>()
+  // For each dimension's index, its index among the members.
+  var member_of = Map<Size, Size>()
   for stack in stacks {
-    for link in stack.links { _ = places.get_or_insert(link.index, places.size) }
+    for link in stack.links { _ = member_of.get_or_insert(link.index, member_of.size) }
   }
 
-  nodes = nodes_for(sheet, stacks, places)
-  var members = places.map((index, at) => {
+  nodes = nodes_for(sheet, stacks, member_of)
+  var members = member_of.map((index, at) => {
     dimension = sheet.dimensions[index]
     slide = slide_of(dimension, Span { from: nodes[2 * at], to: nodes[2 * at + 1] })
     Member { index, nominal: dimension.nominal, choices: choices_for(sheet, index), slide }
@@ -94,12 +94,12 @@ fn cluster_of(sheet: Sheet, stacks: [Stack]) -> Cluster {
 
   var ends = List<End>(), misfits = List<List<Size>>()
   for stack in stacks {
-    from = nodes[start_of(stack.links[0], places)]
-    to = nodes[end_of(stack.links[stack.links.size - 1], places)]
+    from = nodes[start_of(stack.links[0], member_of)]
+    to = nodes[end_of(stack.links[stack.links.size - 1], member_of)]
     var outside = List<Size>()
     for is_high, margin in margins_of(stack) {
       for link in stack.links {
-        edit member = members[places[link.index]]
+        edit member = members[member_of[link.index]]
         edit helped = if link.adds == is_high { member.top_ends } else { member.bottom_ends }
         helped.push(ends.size)
       }
@@ -133,27 +133,27 @@ fn slide_of(dimension: Dimension, span: Span) -> Slide {
 }
 
 // The members' faces are numbered in order, with each one's `from` before its `to`.
-fn start_of(link: Link, places: Map<Size, Size>) -> Size {
-  2 * places[link.index] + if link.adds { 0 } else { 1 }
+fn start_of(link: Link, member_of: Map<Size, Size>) -> Size {
+  2 * member_of[link.index] + if link.adds { 0 } else { 1 }
 }
 
-fn end_of(link: Link, places: Map<Size, Size>) -> Size { start_of(link, places) ^ 1 }
+fn end_of(link: Link, member_of: Map<Size, Size>) -> Size { start_of(link, member_of) ^ 1 }
 
 // Returns each face's node. Faces share one if only fixed sizes lie between them. No unflagged
 // gap's chain crosses a loop of dimensions, so the members make a tree, and each can move by
 // itself.
-fn nodes_for(sheet: Sheet, stacks: [Stack], places: Map<Size, Size>) -> List<Size> {
+fn nodes_for(sheet: Sheet, stacks: [Stack], member_of: Map<Size, Size>) -> List<Size> {
   var faces = UnionFind.new()
-  for index, at in places {
+  for index, at in member_of {
     if sheet.dimensions[index].leeway is none { _ = faces.union(2 * at, 2 * at + 1) }
   }
 
   for stack in stacks {
     for k in 1..stack.links.size {
-      _ = faces.union(end_of(stack.links[k - 1], places), start_of(stack.links[k], places))
+      _ = faces.union(end_of(stack.links[k - 1], member_of), start_of(stack.links[k], member_of))
     }
   }
 
   var nodes = Map<Size, Size>()
-  faces.labels(2 * places.size).map(root => nodes.get_or_insert(root, nodes.size))
+  faces.labels(2 * member_of.size).map(root => nodes.get_or_insert(root, nodes.size))
 }
