@@ -1,10 +1,9 @@
 // Says which gaps a suggestion or a plan would leave worse off, though neither takes a worst case
 // further outside its need. Narrowing a one-sided tolerance moves its middle.
 import ./analysis { Analysis, Effect, Figures }
-import ./chain { Link }
 import ./estimate
 import ./sheet { Need, Sheet }
-import ./worst_case { highest, is_too_large, is_too_small, lowest, works }
+import ./worst_case { always_fits, never_fits }
 
 // What a warning rests on.
 pub type Basis =
@@ -27,21 +26,12 @@ fn basis_of(before: Figures, after: Figures, need: Need) -> Basis? {
   if shown_misses(after, need) > shown_misses(before, need) { :estimate } else { none }
 }
 
-pub spec fn always_fits(sheet: Sheet, links: [Link], need: Need) -> Bool {
-  works(lowest(sheet.dimensions, links), need) and works(highest(sheet.dimensions, links), need)
-}
-
-spec fn never_fits(sheet: Sheet, links: [Link], need: Need) -> Bool {
-  is_too_small(highest(sheet.dimensions, links), need)
-    or is_too_large(lowest(sheet.dimensions, links), need)
-}
-
 // This goes by the exact worst case alone.
 spec fn is_ruined(analysis: Analysis, changed: Sheet, gap: Int) -> Bool {
   analysis.findings.get(gap) is some(:one(links))
     and analysis.sheet.gaps.get(gap)?.need is some(need)
-    and never_fits(changed, links, need)
-    and not never_fits(analysis.sheet, links, need)
+    and never_fits(changed.dimensions, links, need)
+    and not never_fits(analysis.sheet.dimensions, links, need)
 }
 
 spec fn is_harmed(analysis: Analysis, changed: Sheet, gap: Int) -> Bool {
@@ -49,7 +39,8 @@ spec fn is_harmed(analysis: Analysis, changed: Sheet, gap: Int) -> Bool {
   need = analysis.sheet.gaps.get(gap)?.need else return false
   misses_rise = shown_misses(Figures.of(changed, links), need)
     > shown_misses(Figures.of(analysis.sheet, links), need)
-  not always_fits(changed, links, need) and (is_ruined(analysis, changed, gap) or misses_rise)
+  not always_fits(changed.dimensions, links, need)
+    and (is_ruined(analysis, changed, gap) or misses_rise)
 }
 
 // The gaps that are harmed, in the sheet's order. `changed` differs only in its sizes and

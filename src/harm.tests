@@ -1,6 +1,5 @@
 import ./samples { dimensions, gap, gap_named, lopsided_stem, one_sided_groove, stem_and_cap }
 import ./tighten { Change }
-import ./worst_case
 
 // What buying the first dimension's first price does.
 fn harms_on(sheet: Sheet) -> List<Text> {

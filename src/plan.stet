@@ -1,6 +1,5 @@
 // Finds one plan for the whole assembly: the new sizes and tolerances that make the most gaps fit.
 import ./analysis { Analysis }
-import ./harm
 import ./plan/cluster { Cluster }
 import ./plan/combine
 import ./plan/draft { Aim, Frontier, Outcome }
@@ -35,7 +34,7 @@ spec fn fitting_in(analysis: Analysis, sheet: Sheet) -> Int {
   range_list(0, analysis.findings.size).count(gap => {
     analysis.findings.get(gap) is some(:one(links))
       and analysis.sheet.gaps.get(gap)?.need is some(need)
-      and harm.always_fits(sheet, links, need)
+      and worst_case.always_fits(sheet.dimensions, links, need)
   })
 }
 

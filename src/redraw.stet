@@ -1,11 +1,10 @@
 // The one way that a plan changes a sheet. The search only proposes, and this decides.
 import ./analysis { Analysis }
 import ./chain { Link }
-import ./harm
 import ./sheet { Dimension, Need, Sheet, total_cents }
 import ./tighten { Change }
 import ./units { Length }
-import ./worst_case { highest, lowest }
+import ./worst_case { always_fits, highest, lowest }
 
 // A new nominal size for the dimension at this index.
 pub data Move { index: Size, nominal: Length }
@@ -66,7 +65,8 @@ pub fn apply(analysis: Analysis, changes: [Change], moves: [Move]) -> Sheet {
   claim every gap, finding in analysis.findings {
     if succeeds and finding is :one(links) {
       need = analysis.sheet.gaps[gap].need
-      harm.always_fits(result, links, need) or not harm.always_fits(analysis.sheet, links, need)
+      always_fits(result.dimensions, links, need)
+        or not always_fits(analysis.sheet.dimensions, links, need)
     }
   }
 

@@ -148,6 +148,15 @@ pub spec fn works(size: Int, need: Need) -> Bool {
   not is_too_small(size, need) and not is_too_large(size, need)
 }
 
+// These go by a chain's exact worst case.
+pub spec fn always_fits(dimensions: [Dimension], links: [Link], need: Need) -> Bool {
+  works(lowest(dimensions, links), need) and works(highest(dimensions, links), need)
+}
+
+pub spec fn never_fits(dimensions: [Dimension], links: [Link], need: Need) -> Bool {
+  is_too_small(highest(dimensions, links), need) or is_too_large(lowest(dimensions, links), need)
+}
+
 // How far a range of sizes sticks out of the need, on both sides together.
 pub spec fn outside(low: Int, high: Int, need: Need) -> Int {
   max((need.at_least?.units else low) - low, 0) + max(high - (need.at_most?.units else high), 0)
@@ -278,7 +287,7 @@ pub proof fn shifting_a_nominal_fits(
   spec growth = changed.nominal.units - before[links[at].index].nominal.units
   spec after = before.with_item_at(links[at].index, changed)
   claim if found.shift_to_fit(need)?.units == (if links[at].adds { growth } else { -growth }) {
-    works(lowest(after, links), need) and works(highest(after, links), need)
+    always_fits(after, links, need)
   }
 
   one_dimension_changes(before, links, at, changed)
