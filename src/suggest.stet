@@ -2,6 +2,7 @@
 part proofs/suggest
 
 import ./chain { Link }
+import ./prices
 import ./search { Bounds, Upgrade, is_selection, totals }
 import ./sheet { Dimension, Need, Sheet, cents_for, total_cents }
 import ./tighten { Change, tightened }
@@ -194,35 +195,17 @@ fn single_changes(
   })
 }
 
-pub fn upgrades_of(sheet: Sheet, link: Link) -> List<Upgrade> {
+// What each way to tighten this link's dimension does to the gap.
+fn upgrades_of(sheet: Sheet, link: Link) -> List<Upgrade> {
   claim every upgrade in result { is_upgrade_of(upgrade, sheet, link) }
   claim has_every_change(result, sheet, link)
 
-  dimension = sheet.dimensions[link.index]
-  var upgrades = List<Upgrade>()
-  for at, offer in dimension.offers {
-    invariant every done in dimension.offers[..at] {
-      change = Change { index: link.index, tolerance: done.tolerance }
-      done.price.units != cents_for(dimension.offers, done.tolerance)
-        or not tighten.is_permitted(sheet, change)
-        or any upgrade in upgrades { upgrade.change == change }
-    }
-
-    change = Change { index: link.index, tolerance: offer.tolerance }
-    is_lowest_quote = dimension.price_of(offer.tolerance) == offer.price
-    if not is_lowest_quote or not tighten.is_allowed(sheet, change) { continue }
-
-    off_bottom = offer.tolerance.lower - dimension.tolerance.lower
-    off_top = dimension.tolerance.upper - offer.tolerance.upper
-    upgrades.push_unique(Upgrade {
-      change,
-      cost: offer.price - dimension.price(),
-      raises_low: if link.adds { off_bottom } else { off_top },
-      lowers_high: if link.adds { off_top } else { off_bottom },
-    })
-  }
-
-  upgrades
+  prices.tightenings_of(sheet, link.index).map(each => Upgrade {
+    change: each.change,
+    cost: each.cost,
+    raises_low: if link.adds { each.off_bottom } else { each.off_top },
+    lowers_high: if link.adds { each.off_top } else { each.off_bottom },
+  })
 }
 
 // Returns none if these upgrades don't help. That includes any that leave the middle of the gap's

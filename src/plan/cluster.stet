@@ -3,14 +3,14 @@
 import graph { UnionFind }
 import ../analysis { Analysis }
 import ../chain { Link }
+import ../prices { Tightening }
 import ../sheet { Dimension, Need, Sheet }
-import ../suggest
 import ../tighten { Change }
 import ../units { Length, Mm, Money }
 import ../worst_case { Limits }
 import ./network { Slide, Span }
 
-// A tolerance that a dimension may have, and how much it takes off each end of the present one.
+// A tolerance that a dimension may have: a Tightening, or with no change, the present one.
 pub data Choice { change: Change? = none, cost: Money = 0, off_bottom: Mm = 0, off_top: Mm = 0 }
 
 // A dimension that a plan may change.
@@ -68,11 +68,9 @@ fn is_changeable(sheet: Sheet, index: Size) -> Bool {
 }
 
 fn choices_for(sheet: Sheet, index: Size) -> List<Choice> {
-  finer = suggest.upgrades_of(sheet, Link { index, adds: true }).map(upgrade => Choice {
-    change: upgrade.change,
-    cost: upgrade.cost,
-    off_bottom: upgrade.raises_low,
-    off_top: upgrade.lowers_high,
+  finer = prices.tightenings_of(sheet, index).map(each => {
+    Tightening { change, cost, off_bottom, off_top } = each
+    Choice { change, cost, off_bottom, off_top }
   })
 
   ([Choice {}] + finer).sorted_by(choice => choice.cost)
