@@ -73,6 +73,17 @@ pub fn Analysis.flagged(self) -> List<Size> {
   flagged
 }
 
+// The indexes of the dimensions that are in an unflagged gap's chain, in the sheet's order.
+pub fn Analysis.dimensions_in_chains(self) -> List<Size> {
+  var is_crossed = List.filled(@sheet.dimensions.size, false)
+  for finding in @findings {
+    :one(links) = finding else continue
+    for link in links { is_crossed[link.index] = true }
+  }
+
+  List.filled_by(is_crossed.size, index => Size(index)).filter(index => is_crossed[index])
+}
+
 pub data Effect { gap: Size, before: Figures, after: Figures }
 
 spec fn shares_a_part(sheet: Sheet, finding: Finding, changes: [Change]) -> Bool {

@@ -26,6 +26,10 @@ test "a flagged gap has no figures" {
   expect analysis().figures(0)?.limits == Limits { low: 0.8, high: 1.2 }
 }
 
+test "a dimension that's in several chains is listed once, and one in a flagged gap's isn't" {
+  expect analysis().dimensions_in_chains() == [0, 1, 2]
+}
+
 test "a change is reported for each gap that shares its part, even one that it doesn't move" {
   effects = analysis().effects([Change { index: 0, tolerance: tolerance("0.02") }])
   expect effects.map(each => (each.gap, each.before.limits, each.after.limits)) == [

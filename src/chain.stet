@@ -47,6 +47,13 @@ pub spec fn crosses(links: [Link], index: Size) -> Bool {
   any link in links { link.index == index }
 }
 
+// The indexes of the dimensions that these links cross, in order.
+pub fn indexes_of(links: [Link]) -> List<Size> {
+  claim every index: Size { result.has(index) == crosses(links, index) }
+
+  links.map(link => link.index)
+}
+
 pub spec fn has_no_repeats(links: [Link]) -> Bool {
   every k in 0..links.size {
     every j in 0..k { links[j].index != links[k].index }

@@ -51,3 +51,27 @@ pub fn tightenings_of(sheet: Sheet, index: Size) -> List<Tightening> {
 
   found
 }
+
+spec fn has_unusable_price(sheet: Sheet, index: Size) -> Bool {
+  dimension = sheet.dimensions.get(index) else return false
+  (low, high) = (dimension.tolerance.lower.units, dimension.tolerance.upper.units)
+  (every part in sheet.bought_in { part.key != dimension.part.key })
+    and any offer in dimension.offers {
+      (lower, upper) = (offer.tolerance.lower.units, offer.tolerance.upper.units)
+      upper - lower < high - low and (lower < low or upper > high)
+    }
+}
+
+// Those of these dimensions that are made here and have a price for a narrower tolerance, which
+// isn't used because it doesn't lie inside the present one.
+pub fn passed_over(sheet: Sheet, indexes: [Size]) -> List<Size> {
+  claim every index: Size {
+    result.has(index) == (indexes.has(index) and has_unusable_price(sheet, index))
+  }
+
+  indexes.filter(index => {
+    dimension = sheet.dimensions[index]
+    dimension.offers.any(offer => offer.tolerance.is_narrower_but_outside(dimension.tolerance))
+      and not sheet.is_bought_in(dimension.part)
+  })
+}

@@ -225,27 +225,3 @@ fn consider(upgrades: [Upgrade], before: Limits, need: Need) -> Suggestion? {
   kind: Kind = if excess == 0 { :cure } else { :closest }
   Suggestion { kind, changes, cost: upgrades.sum(upgrade => upgrade.cost), excess }
 }
-
-spec fn has_unusable_price(sheet: Sheet, index: Size) -> Bool {
-  dimension = sheet.dimensions.get(index) else return false
-  (low, high) = (dimension.tolerance.lower.units, dimension.tolerance.upper.units)
-  (every part in sheet.bought_in { part.key != dimension.part.key })
-    and any offer in dimension.offers {
-      (lower, upper) = (offer.tolerance.lower.units, offer.tolerance.upper.units)
-      upper - lower < high - low and (lower < low or upper > high)
-    }
-}
-
-// The indexes of the chain's made-here dimensions that have a price for a narrower tolerance, which
-// no suggestion uses because it isn't inside the present one.
-pub fn passed_over(sheet: Sheet, links: [Link]) -> List<Size> {
-  claim every index: Size {
-    result.has(index) == (chain.crosses(links, index) and has_unusable_price(sheet, index))
-  }
-
-  links.map(link => link.index).filter(index => {
-    dimension = sheet.dimensions[index]
-    dimension.offers.any(offer => offer.tolerance.is_narrower_but_outside(dimension.tolerance))
-      and not sheet.is_bought_in(dimension.part)
-  })
-}

@@ -2,7 +2,6 @@
 import extra/term_ui as ui
 import ../analysis { Analysis }
 import ../app { App }
-import ../chain { Link }
 import ../harm
 import ../plan { Proposal }
 import ../sheet { Dimension, Sheet }
@@ -25,7 +24,7 @@ pub fn show(edit app: App) {
 fn lines(analysis: Analysis, proposal: Proposal, width: Size) -> List<Line> {
   after = proposal.plan?.sheet else analysis.sheet
   (effects, harms) = (analysis.every_effect(after), harm.between(analysis, after))
-  unused = report.unused_lines(analysis, every_link(analysis))
+  unused = report.unused_lines(analysis, analysis.dimensions_in_chains())
   summary_lines(proposal, effects.size, report.mark_for(harms))
     + [line("")]
     + report.harm_lines(analysis, harms)
@@ -81,15 +80,4 @@ fn change_lines(analysis: Analysis, changed: Sheet, width: Size) -> List<Line> {
 
 fn size_text(dimension: Dimension, places: Size) -> Text {
   "{length_text(dimension.nominal, places)} {dimension.tolerance.text(places)}"
-}
-
-// One link for each dimension that's in an unflagged gap's chain, in the sheet's order.
-fn every_link(analysis: Analysis) -> List<Link> {
-  var crossed: List<Link?> = List.filled(analysis.sheet.dimensions.size, none)
-  for finding in analysis.findings {
-    :one(links) = finding else continue
-    for link in links { crossed[link.index] = link }
-  }
-
-  crossed.filter_map(link => link)
 }

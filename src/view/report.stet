@@ -1,11 +1,10 @@
 // What a change would do, as it's shown before the change is accepted.
 import extra/tui { Run }
 import ../analysis { Analysis, Effect, Figures }
-import ../chain { Link }
 import ../estimate
 import ../harm { Harm }
+import ../prices
 import ../sheet { Dimension, Gap, Need }
-import ../suggest
 import ./look { Line, cell, line }
 
 // What a row says about harm. It isn't known until the row is first drawn.
@@ -82,9 +81,9 @@ fn misses_text(figures: Figures, need: Need) -> Text {
   estimate.share_text(figures.estimate.share_missing(need))
 }
 
-// Names the prices that are passed over on these links.
-pub fn unused_lines(analysis: Analysis, links: [Link]) -> List<Line> {
-  lines = suggest.passed_over(analysis.sheet, links).map(index => {
+// Names the prices that are passed over on the dimensions at these indexes.
+pub fn unused_lines(analysis: Analysis, indexes: [Size]) -> List<Line> {
+  lines = prices.passed_over(analysis.sheet, indexes).map(index => {
     line(unused_text(analysis.sheet.dimensions[index], analysis.places))
   })
 

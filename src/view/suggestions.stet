@@ -2,6 +2,7 @@
 import extra/term_ui as ui
 import ../analysis { Analysis }
 import ../app { App }
+import ../chain
 import ../harm { Harm }
 import ../suggest { Advice, Suggestion }
 import ../tighten { Change }
@@ -84,7 +85,7 @@ fn unused_panel(lines: [Line], height: ui.Length) {
 
 fn unused_lines(analysis: Analysis, gap: Size) -> List<Line> {
   :one(links) = analysis.findings[gap] else panic("a flagged gap has no suggestions")
-  report.unused_lines(analysis, links)
+  report.unused_lines(analysis, chain.indexes_of(links))
 }
 
 // Says why there's no cure, if there isn't one.
