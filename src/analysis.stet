@@ -117,17 +117,7 @@ pub fn Analysis.effects(self, changes: [Change]) -> List<Effect> {
 
   changed = tighten.apply(@sheet, changes)
   parts = Set.of(changes.map(change => @sheet.dimensions[change.index].part.key))
-
-  var effects = List<Effect>()
-  for gap, finding in @findings {
-    :one(links) = finding else continue
-    if links.any(link => parts.has(@sheet.dimensions[link.index].part.key)) {
-      before = Figures.of(@sheet, links)
-      effects.push(Effect { gap, before, after: Figures.of(changed, links) })
-    }
-  }
-
-  effects
+  @effects_where(changed, link => parts.has(@sheet.dimensions[link.index].part.key))
 }
 
 // Reports on every unflagged gap. `changed` differs only in its sizes and tolerances.
@@ -138,11 +128,29 @@ pub fn Analysis.every_effect(self, changed: Sheet) -> List<Effect> {
 
   claim every effect in result { @is_accurate(effect, changed) }
 
+  // Harm goes by the estimates too, and counts each gap once.
+  claim every effect in result {
+    @findings[effect.gap] is :one(links)
+      and identical(effect.before, Figures.of(@sheet, links))
+      and identical(effect.after, Figures.of(changed, links))
+  }
+
+  claim every k in 0..result.size {
+    every j in 0..k { result[j].gap < result[k].gap }
+  }
+
+  @effects_where(changed, _ => true)
+}
+
+// Reports on each unflagged gap that has such a link in its chain, in the sheet's order.
+fn Analysis.effects_where(self, changed: Sheet, matters: fn(Link) -> Bool) -> List<Effect> {
   var effects = List<Effect>()
   for gap, finding in @findings {
     :one(links) = finding else continue
-    before = Figures.of(@sheet, links)
-    effects.push(Effect { gap, before, after: Figures.of(changed, links) })
+    if links.any(link => matters(link)) {
+      before = Figures.of(@sheet, links)
+      effects.push(Effect { gap, before, after: Figures.of(changed, links) })
+    }
   }
 
   effects

@@ -67,19 +67,8 @@ pub fn between(analysis: Analysis, changed: Sheet) -> List<Harm> {
   // No gap is counted twice.
   claim every k in 1..result.size { result[k - 1].effect.gap < result[k].effect.gap }
 
-  var harms = List<Harm>()
-  for gap, finding in analysis.findings {
-    invariant every harm in harms { harm.effect.gap < gap }
-    invariant every done in 0..gap {
-      (any harm in harms { harm.effect.gap == done }) == is_harmed(analysis, changed, done)
-    }
-
-    :one(links) = finding else continue
-    (before, after) = (Figures.of(analysis.sheet, links), Figures.of(changed, links))
-    if basis_of(before, after, analysis.sheet.gaps[gap].need) is some(basis) {
-      harms.push(Harm { basis, effect: Effect { gap, before, after } })
-    }
-  }
-
-  harms
+  analysis.every_effect(changed).filter_map(effect => {
+    need = analysis.sheet.gaps[effect.gap].need
+    basis_of(effect.before, effect.after, need).map(basis => Harm { basis, effect })
+  })
 }
