@@ -270,22 +270,25 @@ pub fn App.open_suggestions(edit self) {
   @selected_suggestion = 0
 }
 
+// Whether the sheet was changed at once only if that harmed no gap. Otherwise it's as it was
+// before, and there's a question that has every harm.
+spec fn App.warns_of_every_harm(self, before: Analysis) -> Bool {
+  harms = harm.between(before, @question?.sheet else @sheet())
+  if @question is some(question) {
+    @sheet() == before.sheet
+      and not harms.is_empty()
+      and question.warning is :harms(listed)
+      and identical(listed, harms)
+  } else {
+    harms.is_empty()
+  }
+}
+
 // A suggestion that harms a gap is only asked about.
 pub fn App.accept_suggestion(edit self) {
   require @question is none
 
-  // The sheet changes at once just when no gap is harmed. Otherwise the question has every harm.
-  claim if old @advising is not none {
-    harms = harm.between((old @analysis).value, @question?.sheet else @sheet())
-    if @question is some(question) {
-      @sheet() == old @sheet()
-        and not harms.is_empty()
-        and question.warning is :harms(listed)
-        and identical(listed, harms)
-    } else {
-      harms.is_empty()
-    }
-  }
+  claim if old @advising is not none { @warns_of_every_harm((old @analysis).value) }
 
   // The sheet gets the selected changes and no others, for the cost and with the result shown. If
   // there's a question, that's the sheet that a yes gives.
@@ -321,18 +324,7 @@ pub fn App.open_plan(edit self) { @proposal = Frozen.of(plan.propose(@analysis.v
 pub fn App.accept_plan(edit self) {
   require @question is none
 
-  // The sheet changes at once just when no gap is harmed. Otherwise the question has every harm.
-  claim if (old @proposal)?.plan is not none {
-    harms = harm.between((old @analysis).value, @question?.sheet else @sheet())
-    if @question is some(question) {
-      @sheet() == old @sheet()
-        and not harms.is_empty()
-        and question.warning is :harms(listed)
-        and identical(listed, harms)
-    } else {
-      harms.is_empty()
-    }
-  }
+  claim if (old @proposal)?.plan is not none { @warns_of_every_harm((old @analysis).value) }
 
   // The sheet, or the one that a yes gives, is the one that was shown. It's one step for undo.
   claim (@question?.sheet else @sheet()) == ((old @proposal)?.plan?.sheet else old @sheet())
