@@ -8,7 +8,6 @@ import ./plan { Proposal }
 import ./sheet { Sheet, total_cents }
 import ./suggest { Advice }
 import ./tighten
-import ./units { length_text }
 import ./worst_case
 
 pub type Page = gaps | dimensions
@@ -174,13 +173,7 @@ pub fn App.center_dimension(edit self) {
 
   var sheet = copy @sheet()
   sheet.dimensions[@selected_dimension] = after
-  places = sheet.places()
-  size = length_text(after.nominal, places)
-  var description = "Centered at {size} {after.tolerance.text(places)}"
-  if after.leeway is some(leeway) and after.leeway != before.leeway {
-    description.add(", with a leeway of {leeway.text(places)}")
-  }
-
+  description = center.description_of(before, after, sheet.places())
   @change_to(sheet, description)
 }
 
@@ -213,35 +206,40 @@ pub fn App.submit_form(edit self) {
     return
   }
 
-  description = match open.subject {
-    :dimension(some(_)) => "Changed a dimension"
-    :dimension(none) => {
-      @selected_dimension = @analysis.sheet.dimensions.size
-      "Added a dimension"
-    }
-    :gap(some(_)) => "Changed a gap"
-    :gap(none) => {
-      @selected_gap = @analysis.sheet.gaps.size
-      "Added a gap"
-    }
-    :budget => "Changed the budget"
+  subject = open.subject
+  description = form.description_of(subject)
+  if warning_about(subject, @sheet(), sheet) is some(warning) {
+    @question = Frozen.of(Question { warning, sheet, description })
+    return
   }
 
-  if open.subject is :dimension(some(index)) {
-    (from, to) = (@analysis.sheet.dimensions[index].part, sheet.dimensions[index].part)
-    if @analysis.sheet.is_bought_in(from) and not sheet.is_bought_in(to) {
-      @question = Frozen.of(Question { warning: :made_here(from, to), sheet, description })
-      return
-    }
-  }
-
-  // A new budget leaves the suggestions or the plan open, to show what it buys.
-  keeps_suggestions = open.subject is :budget and @advising is not none
-  keeps_plan = open.subject is :budget and @proposal is not none
   @form = none
+  if subject is :budget {
+    @change_budget(sheet, description)
+  } else {
+    @change_to(sheet, description)
+    @select_added_row(subject)
+  }
+}
+
+// A form is only asked about if it takes a dimension from bought in to made here.
+fn warning_about(subject: Subject, before: Sheet, after: Sheet) -> Warning? {
+  :dimension(some(index)) = subject else return none
+  (from, to) = (before.dimensions[index].part, after.dimensions[index].part)
+  if before.is_bought_in(from) and not after.is_bought_in(to) { :made_here(from, to) } else { none }
+}
+
+// A new budget leaves the suggestions or the plan open, worked out again to show what it buys.
+fn App.change_budget(edit self, take sheet: Sheet, description: Str) {
+  (had_suggestions, had_plan) = (@advising is not none, @proposal is not none)
   @change_to(sheet, description)
-  if keeps_suggestions { @open_suggestions() }
-  if keeps_plan { @open_plan() }
+  if had_suggestions { @open_suggestions() }
+  if had_plan { @open_plan() }
+}
+
+fn App.select_added_row(edit self, subject: Subject) {
+  if subject is :dimension(none) { @selected_dimension = @sheet().dimensions.size - 1 }
+  if subject is :gap(none) { @selected_gap = @sheet().gaps.size - 1 }
 }
 
 pub fn App.open_suggestions(edit self) {

@@ -2,7 +2,7 @@
 import ./analysis { Analysis }
 import ./chain
 import ./sheet { Dimension, Offer }
-import ./units { Leeway, Length, Mm, Tolerance }
+import ./units { Leeway, Length, Mm, Tolerance, length_text }
 import ./worst_case
 
 pub table Refusal  | reason: Str {
@@ -86,6 +86,16 @@ pub fn centered(dimension: Dimension) -> Dimension {
   offers = dimension.offers.map(offer => centered_offer(offer))
   leeway = dimension.leeway.map(each => moved(each, nominal - dimension.nominal))
   Dimension { ..dimension, nominal, tolerance, offers, leeway }
+}
+
+// What centering did, for the message and for undo. The leeway is only given if it moved.
+pub fn description_of(before: Dimension, after: Dimension, places: Size) -> Text {
+  var text = "Centered at {length_text(after.nominal, places)} {after.tolerance.text(places)}"
+  if after.leeway is some(leeway) and after.leeway != before.leeway {
+    text.add(", with a leeway of {leeway.text(places)}")
+  }
+
+  text
 }
 
 // The chains are found again after centering. No gap is flagged or unflagged by it, and each keeps

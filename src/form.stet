@@ -6,6 +6,15 @@ import ./units { Length, Misread, length_text }
 // The index is none for one that's new.
 pub type Subject = dimension(Size?) | gap(Size?) | budget
 
+// What saving the form did, for the message and for undo.
+pub table description_of(subject: Subject) -> Str {
+  :dimension(none) => "Added a dimension"
+  :dimension(_)    => "Changed a dimension"
+  :gap(none)       => "Added a gap"
+  :gap(_)          => "Changed a gap"
+  :budget          => "Changed the budget"
+}
+
 pub table Field | label: Str  | hint: Str {
   part          | "Part"      | "The part that has this dimension."
   title         | "Name"      | "What you call this gap."
