@@ -7,20 +7,41 @@ import ../app { App }
 // which it reports as two Escs at once. So an Esc only counts once nothing has come with it.
 pub const escape_delay = 1ms
 
+type Meaning =
+  // Esc, unless something comes with it.
+  | maybe_escape
+  // A second Esc, which makes the two Alt-Esc.
+  | alt_escape
+  // Any other key that comes with an Esc, and so was pressed with Alt.
+  | rest_of_alt_key
+  // An Alt key that the library has joined.
+  | alt_key
+  | ordinary
+
+fn meaning_of(event: Event, follows_escape: Bool) -> Meaning {
+  match (event, follows_escape) {
+    (:key(:escape, :plain), false) => :maybe_escape
+    (:key(:escape, :plain), true) => :alt_escape
+    (_, true) => :rest_of_alt_key
+    (:key(_, mods), false) if mods.has_alt => :alt_key
+    else => :ordinary
+  }
+}
+
 pub fn intercept(edit app: App) {
   ui.intercept_keys(event => {
-    if app.has_pending_escape or event is :key(:escape, :plain) {
-      app.has_pending_escape = not app.has_pending_escape
-      return true
+    meaning = meaning_of(event, app.has_pending_escape)
+    app.has_pending_escape = meaning is :maybe_escape
+    if meaning is :ordinary { app.notice.clear() }
+
+    is_in_field = app.form is not none and app.question is none
+    is_passed_on = match meaning {
+      :maybe_escape | :alt_escape | :rest_of_alt_key => false
+      :alt_key => is_in_field and edits_by_word(event)
+      :ordinary => true
     }
 
-    if event is :key(_, mods) and mods.has_alt {
-      is_in_field = app.form is not none and app.question is none
-      return not (is_in_field and edits_by_word(event))
-    }
-
-    app.notice.clear()
-    false
+    not is_passed_on
   })
 
   if app.has_pending_escape and ui.after("escape", escape_delay) {
