@@ -1,4 +1,5 @@
 // Explains one gap: its figures and the chain behind them, or why it's flagged.
+import extra/tui { Run }
 import ../analysis { Analysis, Figures }
 import ../chain { Link }
 import ../estimate
@@ -7,8 +8,17 @@ import ../sheet { Need }
 import ../units { length_text }
 import ./gauge
 import ./look { Line, cell, line }
+import ./tables { Column, Row }
 
 const min_gauge_width = 12
+
+const chain_columns = [
+  Column { title: "Size", align: :right },
+  Column { title: "Tol." },
+  Column { title: "Share", align: :right },
+  Column { title: "Est.", align: :right },
+  Column { title: "" },
+]
 
 pub fn lines(analysis: Analysis, index: Size, width: Size) -> List<Line> {
   gap = analysis.sheet.gaps[index]
@@ -67,20 +77,19 @@ fn chain_lines(analysis: Analysis, links: [Link], width: Size) -> List<Line> {
   (sheet, places) = (analysis.sheet, analysis.places)
   spread = links.sum(link => sheet.dimensions[link.index].tolerance.width())
   variance = links.sum(link => estimate.variance(sheet.dimensions[link.index]))
-  rows: List<Line> = links.map(link => {
+  rows = links.map(link => {
     dimension = sheet.dimensions[link.index]
-    [
-      cell(link_text(analysis, link)),
+    figures: List<Run> = [
       cell(length_text(dimension.nominal, places)),
       cell(dimension.tolerance.text(places)),
       cell(percent(F64(dimension.tolerance.width()), F64(spread))),
       cell("~" + percent(estimate.variance(dimension), variance), look.estimated),
       cell(if sheet.is_bought_in(dimension.part) { "bought in" } else { "" }),
     ]
+    Row { name: cell(link_text(analysis, link)), figures }
   })
 
-  titles = ["Chain", "Size", "Tol.", "Share", "Est.", ""]
-  look.table_lines(titles, rows, width, right_aligned: [1, 3, 4])
+  tables.lines("Chain", chain_columns, rows, width)
 }
 
 fn link_text(analysis: Analysis, link: Link) -> Text {

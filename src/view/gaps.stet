@@ -7,6 +7,7 @@ import ../app { App }
 import ../estimate
 import ./gap_details
 import ./look
+import ./tables
 
 table Column | title: Str {
   gap        | "Gap"
@@ -69,7 +70,7 @@ fn gap_table(analysis: Analysis, selected: Size, width: Int) -> Size {
 
   ui.table_list("gaps", columns, analysis.findings.size, selected, height: :fit, (row, at) => {
     (text, style) = cell(analysis, row, shown[at])
-    wraps = shown[at] is :gap and name_width >= look.min_wrap_width
+    wraps = shown[at] is :gap and name_width >= tables.min_wrap_width
     if wraps { ui.text(text, style: style) } else { ui.label(text, style: style) }
   })
 }

@@ -40,57 +40,8 @@ pub type Line = List<Run>
 
 pub fn line(take text: Text, style: Style = plain) -> Line { [Run { text, style }] }
 
+// One cell of a table.
 pub fn cell(take text: Text, style: Style = plain) -> Run { Run { text, style } }
-
-const column_gap = "  "
-
-// In less room than this, a wrapped name would take up the whole table.
-pub const min_wrap_width = 8
-
-// Lines up the cells below a heading. Each row has a cell for each title, and the first is a name.
-// Only names give way to fit the width: they wrap in their column, or else go above their figures.
-pub fn table_lines(
-  titles: [Str],
-  rows: [List<Run>],
-  width: Size,
-  right_aligned: [Int] = [],
-) -> List<Line> {
-  all_rows = [titles.map(title => cell(title, muted))] + rows
-  needs = List.filled_by(titles.size, at => all_rows.map(row => tui.display_width(row[at].text)))
-  widths = needs.map(column => column.max() else panic("there's a heading"))
-
-  // An empty column at the end takes no room.
-  last = widths.find_last_where(each => each > 0) else panic("there's a heading")
-  name_width = min(widths[0], width - widths[1..=last].sum(each => column_gap.size + each))
-  var lines = List<Line>()
-  for at, row in take all_rows {
-    var cells = row, rest_of_name = List<Line>()
-    for column in 1..titles.size {
-      edit text = cells[column].text
-      padding = " ".repeat(widths[column] - needs[column][at])
-      if right_aligned.has(column) { text.insert(0, padding) } else { text.add(padding) }
-    }
-
-    if name_width < min(widths[0], min_wrap_width) {
-      name = replace(edit cells[0].text, "")
-      if not name.is_empty() { lines.push(line(name, cells[0].style)) }
-    } else if needs[0][at] > name_width {
-      rest_of_name = tui.wrap(cells[..1], name_width)
-      start = rest_of_name.remove(0).map(run => run.text).join("").trim_end()
-
-      // A single character of many parts can be wider than the column.
-      cells[0].text = start + " ".repeat(max(name_width - tui.display_width(start), 0))
-    } else {
-      cells[0].text.add(" ".repeat(name_width - needs[0][at]))
-    }
-
-    for edit each in cells[..titles.size - 1] { each.text.add(column_gap) }
-    lines.push(cells)
-    lines.append(rest_of_name)
-  }
-
-  lines
-}
 
 // A panel that scrolls once Tab has given it the focus. It starts at the top for another title,
 // row or revision, since a row's number alone may come to stand for something else.

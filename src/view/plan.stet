@@ -7,7 +7,7 @@ import ../plan { Proposal }
 import ../sheet { Dimension, Sheet }
 import ../units { length_text }
 import ./keys
-import ./look { Line, cell, line }
+import ./look { Line, line }
 import ./report { Mark }
 
 pub fn show(edit app: App) {
@@ -61,20 +61,10 @@ fn why_none(proposal: Proposal) -> Text {
 }
 
 fn change_lines(analysis: Analysis, changed: Sheet, width: Size) -> List<Line> {
-  var rows = List<Line>()
-  for at, before in analysis.sheet.dimensions {
-    after = changed.dimensions[at]
-    if after == before { continue }
-    rows.push([
-      cell(look.dimension_text(before)),
-      cell(size_text(before, analysis.places)),
-      cell(size_text(after, analysis.places)),
-      cell("{after.price() - before.price()}"),
-    ])
-  }
-
-  if rows.is_empty() { return [] }
-  look.table_lines(["Dimension", "Now", "After", "Cost"], rows, width, right_aligned: [3])
+  (before, after) = (analysis.sheet.dimensions, changed.dimensions)
+  indexes = List.filled_by(before.size, at => Size(at)).filter(at => after[at] != before[at])
+  if indexes.is_empty() { return [] }
+  report.change_lines(analysis, changed, indexes, width, each => size_text(each, analysis.places))
     + [line("")]
 }
 

@@ -4,8 +4,22 @@ import ../analysis { Analysis, Effect, Figures }
 import ../estimate
 import ../harm { Harm }
 import ../prices
-import ../sheet { Dimension, Gap, Need }
+import ../sheet { Dimension, Gap, Need, Sheet }
 import ./look { Line, cell, line }
+import ./tables { Column, Row }
+
+const change_columns = [
+  Column { title: "Now" },
+  Column { title: "After" },
+  Column { title: "Cost", align: :right },
+]
+
+const effect_columns = [
+  Column { title: "" },
+  Column { title: "Worst case" },
+  Column { title: "Verdict" },
+  Column { title: "Est. misses" },
+]
 
 // What a row says about harm. It isn't known until the row is first drawn.
 pub type Mark = unknown | harmless | by_verdict | by_estimate
@@ -45,21 +59,40 @@ fn harm_line(gap: Gap, harm: Harm) -> Line {
   }
 }
 
+// A table of the dimensions at these indexes, as `describe` gives them before and after.
+pub fn change_lines(
+  analysis: Analysis,
+  changed: Sheet,
+  indexes: [Size],
+  width: Size,
+  describe: fn(Dimension) -> Text,
+) -> List<Line> {
+  rows = indexes.map(index => {
+    (before, after) = (analysis.sheet.dimensions[index], changed.dimensions[index])
+    cost = after.price() - before.price()
+    Row {
+      name: cell(look.dimension_text(before)),
+      figures: [cell(describe(before)), cell(describe(after)), cell("{cost}")],
+    }
+  })
+
+  tables.lines("Dimension", change_columns, rows, width)
+}
+
 // A table of these effects, and then the names of the flagged gaps.
 pub fn effect_lines(analysis: Analysis, title: Str, effects: [Effect], width: Size) -> List<Line> {
-  var rows = List<Line>()
+  var rows = List<Row>()
   for effect in effects {
-    gap = analysis.sheet.gaps[effect.gap]
-    before = figure_cells(effect.before, gap.need, analysis.places)
+    (gap, places) = (analysis.sheet.gaps[effect.gap], analysis.places)
     if effect.after.limits == effect.before.limits {
-      rows.push([cell(gap.name.spelling), cell("same")] + before)
+      rows.push(effect_row(gap.name.spelling, "same", effect.before, gap.need, places))
     } else {
-      rows.push([cell(gap.name.spelling), cell("now")] + before)
-      rows.push([cell(""), cell("after")] + figure_cells(effect.after, gap.need, analysis.places))
+      rows.push(effect_row(gap.name.spelling, "now", effect.before, gap.need, places))
+      rows.push(effect_row("", "after", effect.after, gap.need, places))
     }
   }
 
-  var lines = look.table_lines([title, "", "Worst case", "Verdict", "Est. misses"], rows, width)
+  var lines = tables.lines(title, effect_columns, rows, width)
   flagged = analysis.flagged().map(gap => analysis.sheet.gaps[gap].name.spelling)
   if not flagged.is_empty() {
     lines.push(line("Flagged, so the effect is unknown: {flagged.join(", ")}", look.flagged))
@@ -68,13 +101,17 @@ pub fn effect_lines(analysis: Analysis, title: Str, effects: [Effect], width: Si
   lines
 }
 
-fn figure_cells(figures: Figures, need: Need, places: Size) -> Line {
+fn effect_row(name: Str, when: Str, figures: Figures, need: Need, places: Size) -> Row {
   verdict = figures.limits.verdict(need)
-  [
-    cell(look.limits_text(figures.limits, places)),
-    cell(verdict.label, look.verdict_style(verdict)),
-    cell(misses_text(figures, need), look.estimated),
-  ]
+  Row {
+    name: cell(name),
+    figures: [
+      cell(when),
+      cell(look.limits_text(figures.limits, places)),
+      cell(verdict.label, look.verdict_style(verdict)),
+      cell(misses_text(figures, need), look.estimated),
+    ],
+  }
 }
 
 fn misses_text(figures: Figures, need: Need) -> Text {

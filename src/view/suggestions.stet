@@ -3,12 +3,13 @@ import extra/term_ui as ui
 import ../analysis { Analysis }
 import ../app { App }
 import ../chain
-import ../harm { Harm }
+import ../harm
+import ../sheet { Sheet }
 import ../suggest { Advice, Suggestion }
 import ../tighten { Change }
 import ../units { length_text }
 import ./keys
-import ./look { Line, cell, line }
+import ./look { Line, line }
 import ./report { Mark }
 
 const columns = [
@@ -66,8 +67,9 @@ pub fn show(edit app: App, screen_rows: Size) {
   changes = advice.suggestions[app.selected_suggestion].changes
   has_panel = not unused.is_empty() and screen_rows >= min_rows_for_panel
   look.details("What it does", app.selected_suggestion, app.revision, width => {
-    report.harm_lines(analysis.value, harms_of(analysis.value, changes))
-      + change_lines(analysis.value, changes, width)
+    changed = sheet_after(analysis.value, changes)
+    report.harm_lines(analysis.value, harm.between(analysis.value, changed))
+      + change_lines(analysis.value, changed, changes, width)
       + [line("")]
       + effect_lines(analysis.value, changes, width)
       + (if has_panel { List<Line>() } else { unused })
@@ -126,9 +128,8 @@ fn summary(analysis: Analysis, suggestion: Suggestion) -> Text {
   }
 }
 
-fn harms_of(analysis: Analysis, changes: [Change]) -> List<Harm> {
-  changed = tighten.apply(analysis.sheet, changes) catch _ { panic("a suggestion can be applied") }
-  harm.between(analysis, changed)
+fn sheet_after(analysis: Analysis, changes: [Change]) -> Sheet {
+  tighten.apply(analysis.sheet, changes) catch _ { panic("a suggestion can be applied") }
 }
 
 fn read_mark(bytes: [u8]) -> Mark? { Mark.from_name(try bytes.utf8()) }
@@ -138,24 +139,17 @@ fn write_mark(mark: Mark, edit bytes: List<u8>) { bytes.extend(mark.name) }
 // sheet. So it's kept for as long as `id` stands for the same changes to the same sheet.
 fn show_mark(id: Str, analysis: Analysis, changes: [Change]) {
   ui.with_state("mark", id, Mark.unknown, read_mark, write_mark, (edit mark) => {
-    if mark is :unknown { mark = report.mark_for(harms_of(analysis, changes)) }
+    if mark is :unknown {
+      mark = report.mark_for(harm.between(analysis, sheet_after(analysis, changes)))
+    }
+
     if report.mark_cell(mark) is some(shown) { ui.label(shown.text, style: shown.style) }
   })
 }
 
-fn change_lines(analysis: Analysis, changes: [Change], width: Size) -> List<Line> {
-  rows: List<Line> = changes.map(change => {
-    dimension = analysis.sheet.dimensions[change.index]
-    price = dimension.price_of(change.tolerance) else panic("a suggested tolerance has a price")
-    [
-      cell(look.dimension_text(dimension)),
-      cell(dimension.tolerance.text(analysis.places)),
-      cell(change.tolerance.text(analysis.places)),
-      cell("{price - dimension.price()}"),
-    ]
-  })
-
-  look.table_lines(["Dimension", "Now", "After", "Cost"], rows, width, right_aligned: [3])
+fn change_lines(analysis: Analysis, changed: Sheet, changes: [Change], width: Size) -> List<Line> {
+  (indexes, places) = (changes.map(change => change.index), analysis.places)
+  report.change_lines(analysis, changed, indexes, width, each => each.tolerance.text(places))
 }
 
 fn effect_lines(analysis: Analysis, changes: [Change], width: Size) -> List<Line> {

@@ -1,5 +1,4 @@
 // The tables in a gap's details, a suggestion's details and the plan, as they're drawn there.
-import extra/tui
 import ../samples { dimension, gap, named, steam_valve }
 import ../sheet { Dimension, Gap, Sheet }
 import ../units
