@@ -7,14 +7,14 @@ import ../units { length_text }
 import ../worst_case { Limits }
 import ./look { Line, line }
 
-const columns = [
-  ui.TableColumn { title: "Part", width: :at_most(18) },
-  ui.TableColumn { title: "From" },
-  ui.TableColumn { title: "To" },
-  ui.TableColumn { title: "Size", width: :fit, align: :right },
-  ui.TableColumn { title: " Tolerance", width: :fit },
-  ui.TableColumn { title: "", width: :fixed(10) },
-]
+table Column | title: Str   | width: ui.Length | align: ui.Align {
+  part       | "Part"       | :at_most(18)     | :left
+  from       | "From"       | :fill            | :left
+  to         | "To"         | :fill            | :left
+  size       | "Size"       | :fit             | :right
+  tolerance  | " Tolerance" | :fit             | :left
+  remark     | ""           | :fixed(10)       | :left
+}
 
 const details_rows = 6
 
@@ -26,20 +26,10 @@ const welcome = """
 
 pub fn show(edit app: App) {
   if ui.is_pressed(:char('a'), help: "add") { app.open_form(:dimension(none)) }
-  count = app.sheet().dimensions.size
-  if count == 0 { return look.empty_page("Dimensions", welcome) }
+  if app.sheet().dimensions.is_empty() { return look.empty_page("Dimensions", welcome) }
 
   ui.panel("Dimensions, in mm", () => {
-    selected = app.selected_dimension
-    app.selected_dimension = ui.table_list(
-      "dimensions",
-      columns,
-      count,
-      selected,
-      (row, column) => {
-        ui.label(cell(app.analysis.value, row, column), align: columns[column].align)
-      },
-    )
+    app.selected_dimension = dimension_table(app.analysis.value, app.selected_dimension)
   })
 
   dimension = app.sheet().dimensions[app.selected_dimension]
@@ -55,17 +45,28 @@ pub fn show(edit app: App) {
   if ui.is_pressed(:char('c'), help: "center") { app.center_dimension() }
 }
 
-fn cell(analysis: Analysis, row: Size, column: Size) -> Text {
-  dimension = analysis.sheet.dimensions[row]
+// Returns the row that's selected.
+fn dimension_table(analysis: Analysis, selected: Size) -> Size {
+  columns = Column.all.map(each => {
+    ui.TableColumn { title: each.title, width: each.width, align: each.align }
+  })
+
+  ui.table_list("dimensions", columns, analysis.sheet.dimensions.size, selected, (row, at) => {
+    column = Column.all[at]
+    ui.label(text_in(column, analysis, analysis.sheet.dimensions[row]), align: column.align)
+  })
+}
+
+fn text_in(column: Column, analysis: Analysis, dimension: Dimension) -> Text {
   match column {
-    0 => "{dimension.part} "
-    1 => dimension.from.spelling
-    2 => dimension.to.spelling
-    3 => length_text(dimension.nominal, analysis.places)
-    4 => " {dimension.tolerance.text(analysis.places)}"
-    _ if analysis.sheet.is_bought_in(dimension.part) => "bought in"
-    _ if dimension.offers.is_empty() => ""
-    else => dimension.offers.size.with_noun("price", "prices")
+    :part => "{dimension.part} "
+    :from => dimension.from.spelling
+    :to => dimension.to.spelling
+    :size => length_text(dimension.nominal, analysis.places)
+    :tolerance => " {dimension.tolerance.text(analysis.places)}"
+    :remark if analysis.sheet.is_bought_in(dimension.part) => "bought in"
+    :remark if dimension.offers.is_empty() => ""
+    :remark => dimension.offers.size.with_noun("price", "prices")
   }
 }
 

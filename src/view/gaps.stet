@@ -1,12 +1,11 @@
 // The page of gaps: a table of them all, and the details of the one that's selected.
 import unicode
 import extra/term_ui as ui
-import extra/tui { Style }
+import extra/tui { Run }
 import ../analysis { Analysis }
 import ../app { App }
-import ../estimate
 import ./gap_details
-import ./look
+import ./look { cell }
 import ./tables
 
 table Column | title: Str {
@@ -69,7 +68,7 @@ fn gap_table(analysis: Analysis, selected: Size, width: Int) -> Size {
   })
 
   ui.table_list("gaps", columns, analysis.findings.size, selected, height: :fit, (row, at) => {
-    (text, style) = cell(analysis, row, shown[at])
+    Run { text, style, .. } = gap_cell(analysis, row, shown[at])
     wraps = shown[at] is :gap and name_width >= tables.min_wrap_width
     if wraps { ui.text(text, style: style) } else { ui.label(text, style: style) }
   })
@@ -79,28 +78,25 @@ fn gap_table(analysis: Analysis, selected: Size, width: Int) -> Size {
 fn width_of(analysis: Analysis, column: Column) -> Size {
   var width = column.title.size
   for row in 0..analysis.findings.size {
-    width = max(width, unicode.display_width(cell(analysis, row, column).0))
+    width = max(width, unicode.display_width(gap_cell(analysis, row, column).text))
   }
 
   width + 1
 }
 
-fn cell(analysis: Analysis, row: Size, column: Column) -> (Text, Style) {
+fn gap_cell(analysis: Analysis, row: Size, column: Column) -> Run {
   gap = analysis.sheet.gaps[row]
-  if column is :gap { return (gap.name.spelling, look.plain) }
-  if column is :needs {
-    return (look.need_text(gap.need, analysis.places), look.plain)
-  }
+  if column is :gap { return cell(gap.name.spelling) }
+  if column is :needs { return cell(look.need_text(gap.need, analysis.places)) }
 
   figures = analysis.figures(row) else {
     flag = if analysis.findings[row] is :missing { "NO CHAIN" } else { "CHAINS COMPETE" }
-    return (if column is :verdict { flag } else { "" }, look.flagged)
+    return cell(if column is :verdict { flag } else { "" }, look.flagged)
   }
 
-  verdict = figures.limits.verdict(gap.need)
   match column {
-    :worst_case => (look.limits_text(figures.limits, analysis.places), look.plain)
-    :verdict => (verdict.label, look.verdict_style(verdict))
-    else => (estimate.share_text(figures.estimate.share_missing(gap.need)), look.estimated)
+    :worst_case => look.worst_case_cell(figures, analysis.places)
+    :verdict => look.verdict_cell(figures, gap.need)
+    else => look.misses_cell(figures, gap.need)
   }
 }

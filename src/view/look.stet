@@ -1,9 +1,11 @@
 // The styles, wording and panels that the pages share.
 import extra/term_ui as ui
 import extra/tui { Run, Style }
+import ../analysis { Figures }
+import ../estimate
 import ../sheet { Dimension, Need }
 import ../units { length_text }
-import ../worst_case { Limits, Verdict }
+import ../worst_case { Limits }
 
 pub const plain = Style {}
 pub const muted = Style { dim: true }
@@ -13,10 +15,6 @@ pub const flagged = Style { color: :yellow, bold: true }
 
 // Only estimates are drawn in this style.
 pub const estimated = Style { color: :cyan, italic: true }
-
-pub fn verdict_style(verdict: Verdict) -> Style {
-  if verdict is :fits { good } else { bad }
-}
 
 pub fn limits_text(limits: Limits, places: Size) -> Text {
   "{length_text(limits.low, places)} to {length_text(limits.high, places)}"
@@ -31,6 +29,10 @@ pub fn need_text(need: Need, places: Size) -> Text {
   }
 }
 
+pub fn misses_text(figures: Figures, need: Need) -> Text {
+  estimate.share_text(figures.estimate.share_missing(need))
+}
+
 pub fn dimension_text(dimension: Dimension) -> Text {
   "{dimension.part}: {dimension.from} → {dimension.to}"
 }
@@ -42,6 +44,20 @@ pub fn line(take text: Text, style: Style = plain) -> Line { [Run { text, style 
 
 // One cell of a table.
 pub fn cell(take text: Text, style: Style = plain) -> Run { Run { text, style } }
+
+// These are a gap's three figures, in whichever table they're shown.
+pub fn worst_case_cell(figures: Figures, places: Size) -> Run {
+  cell(limits_text(figures.limits, places))
+}
+
+pub fn verdict_cell(figures: Figures, need: Need) -> Run {
+  verdict = figures.limits.verdict(need)
+  cell(verdict.label, if verdict is :fits { good } else { bad })
+}
+
+pub fn misses_cell(figures: Figures, need: Need) -> Run {
+  cell(misses_text(figures, need), estimated)
+}
 
 // A panel that scrolls once Tab has given it the focus. It starts at the top for another title,
 // row or revision, since a row's number alone may come to stand for something else.

@@ -1,11 +1,10 @@
 // What a change would do, as it's shown before the change is accepted.
 import extra/tui { Run }
 import ../analysis { Analysis, Effect, Figures }
-import ../estimate
 import ../harm { Harm }
 import ../prices
 import ../sheet { Dimension, Gap, Need, Sheet }
-import ./look { Line, cell, line }
+import ./look { Line, cell, line, misses_text }
 import ./tables { Column, Row }
 
 const change_columns = [
@@ -102,20 +101,15 @@ pub fn effect_lines(analysis: Analysis, title: Str, effects: [Effect], width: Si
 }
 
 fn effect_row(name: Str, when: Str, figures: Figures, need: Need, places: Size) -> Row {
-  verdict = figures.limits.verdict(need)
   Row {
     name: cell(name),
     figures: [
       cell(when),
-      cell(look.limits_text(figures.limits, places)),
-      cell(verdict.label, look.verdict_style(verdict)),
-      cell(misses_text(figures, need), look.estimated),
+      look.worst_case_cell(figures, places),
+      look.verdict_cell(figures, need),
+      look.misses_cell(figures, need),
     ],
   }
-}
-
-fn misses_text(figures: Figures, need: Need) -> Text {
-  estimate.share_text(figures.estimate.share_missing(need))
 }
 
 // Names the prices that are passed over on the dimensions at these indexes.
