@@ -54,8 +54,8 @@ pub fn bars(figures: Figures, need: Need, width: Size) -> Bars {
   Bars { need: need_bar, worst_case, estimate }
 }
 
-fn bar(first: Int, last: Int, cell: fn(Int) -> Line) -> Line {
+fn bar(first: Int, last: Int, draw: fn(Int) -> Line) -> Line {
   var runs = look.line(" ".repeat(first))
-  for column in first..=last { runs += cell(column) }
+  for column in first..=last { runs += draw(column) }
   runs
 }

@@ -20,8 +20,8 @@ const effect_columns = [
   Column { title: "Est. misses" },
 ]
 
-// What a row says about harm. It isn't known until the row is first drawn.
-pub type Mark = unknown | harmless | by_verdict | by_estimate
+// What a suggestion's row, or the plan's first line, says about harm.
+pub type Mark = harmless | by_verdict | by_estimate
 
 pub fn mark_for(harms: [Harm]) -> Mark {
   if harms.is_empty() { return :harmless }
@@ -30,7 +30,7 @@ pub fn mark_for(harms: [Harm]) -> Mark {
 
 pub fn mark_cell(mark: Mark) -> Run? {
   match mark {
-    :unknown | :harmless => none
+    :harmless => none
     :by_verdict => cell(" HARMFUL", look.bad)
     :by_estimate => cell(" ~HARMFUL (est.)", look.estimated)
   }

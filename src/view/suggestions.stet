@@ -1,7 +1,7 @@
 // The suggestions for one gap, and what the selected one would do to the others.
 import extra/term_ui as ui
 import ../analysis { Analysis }
-import ../app { App }
+import ../app { Advising, App }
 import ../chain
 import ../harm
 import ../sheet { Sheet }
@@ -12,82 +12,47 @@ import ./keys
 import ./look { Line, line }
 import ./report { Mark }
 
-const columns = [
-  ui.TableColumn { title: "Change" },
-  ui.TableColumn { title: "Cost", width: :fit, align: :right },
-  ui.TableColumn { title: " Worst case", width: :fit },
-  ui.TableColumn { title: "", width: :fit },
-]
-
-const mark_column = 3
+table Column | title: Str    | width: ui.Length | align: ui.Align {
+  change     | "Change"      | :fill            | :left
+  cost       | "Cost"        | :fit             | :right
+  worst_case | " Worst case" | :fit             | :left
+  mark       | ""            | :fit             | :left
+}
 
 // With fewer rows, a panel of unused prices would crowd out the details, so they end those instead.
 const min_rows_for_panel = 20
 
 pub fn show(edit app: App, screen_rows: Size) {
   advising = app.advising else return
-  (analysis, advice) = (app.analysis, advising.advice)
   title = "Suggestions for {app.sheet().gaps[advising.gap].name}"
-  remarks = remarks_on(advice.value).join(" ")
+  remarks = remarks_on(advising.advice.value).join(" ")
+  unused = unused_lines(app.analysis.value, advising.gap)
   keys.list_escape("back")
-
-  unused = unused_lines(analysis.value, advising.gap)
-  count = advice.suggestions.size
-  if count == 0 {
-    message = "There's nothing to suggest. {remarks}"
-    if unused.is_empty() { return look.empty_page(title, message) }
-    return ui.component("nothing to suggest", () => {
-      ui.panel(title, padding: (2, 1), () => ui.text(message))
-      unused_panel(unused, :fill)
-    })
-  }
+  if advising.advice.suggestions.is_empty() { return show_nothing(title, remarks, unused) }
 
   if not remarks.is_empty() { ui.text(remarks, style: look.flagged) }
   ui.panel(title, height: look.list_height(screen_rows - screen_rows / 6), () => {
-    selected = app.selected_suggestion
-    app.selected_suggestion = ui.table_list(
-      "changes",
-      columns,
-      count,
-      selected,
-      height: :fit,
-      (row, column) => {
-        suggestion = advice.suggestions[row]
-        if column == mark_column {
-          id = "{app.revision} {advising.gap} {row}"
-          return show_mark(id, analysis.value, suggestion.changes)
-        }
-
-        text = list_text(analysis.value, suggestion, column)
-        ui.label(text, align: columns[column].align)
-      },
-    )
+    app.selected_suggestion = suggestion_table(app, advising)
   })
 
-  changes = advice.suggestions[app.selected_suggestion].changes
+  changes = advising.advice.suggestions[app.selected_suggestion].changes
   has_panel = not unused.is_empty() and screen_rows >= min_rows_for_panel
   look.details("What it does", app.selected_suggestion, app.revision, width => {
-    changed = sheet_after(analysis.value, changes)
-    report.harm_lines(analysis.value, harm.between(analysis.value, changed))
-      + change_lines(analysis.value, changed, changes, width)
-      + [line("")]
-      + effect_lines(analysis.value, changes, width)
-      + (if has_panel { List<Line>() } else { unused })
+    lines = detail_lines(app.analysis.value, changes, width)
+    if has_panel { lines } else { lines + unused }
   })
 
   if has_panel { unused_panel(unused, :at_most(screen_rows / 4)) }
   if ui.is_pressed(:enter, help: "accept") { app.accept_suggestion() }
 }
 
-fn unused_panel(lines: [Line], height: ui.Length) {
-  ui.panel("Prices that aren't used", height: height, () => {
-    ui.scroll_list("unused", lines.size, height: :fit, at => ui.styled_text(lines[at]))
+fn show_nothing(title: Str, remarks: Str, unused: [Line]) {
+  message = "There's nothing to suggest. {remarks}"
+  if unused.is_empty() { return look.empty_page(title, message) }
+  ui.component("nothing to suggest", () => {
+    ui.panel(title, padding: (2, 1), () => ui.text(message))
+    unused_panel(unused, :fill)
   })
-}
-
-fn unused_lines(analysis: Analysis, gap: Size) -> List<Line> {
-  :one(links) = analysis.findings[gap] else panic("a flagged gap has no suggestions")
-  report.unused_lines(analysis, chain.indexes_of(links))
 }
 
 // Says why there's no cure, if there isn't one.
@@ -106,13 +71,26 @@ fn remarks_on(advice: Advice) -> List<Text> {
   remarks
 }
 
-fn list_text(analysis: Analysis, suggestion: Suggestion, column: Size) -> Text {
-  match column {
-    0 => summary(analysis, suggestion)
-    1 => "{suggestion.cost}"
-    _ if suggestion.excess == 0 => " fits"
-    else => " {length_text(suggestion.excess, analysis.places)} outside"
-  }
+// Returns the row that's selected.
+fn suggestion_table(app: App, advising: Advising) -> Size {
+  (analysis, suggestions) = (app.analysis.value, advising.advice.suggestions)
+  columns = Column.all.map(each => {
+    ui.TableColumn { title: each.title, width: each.width, align: each.align }
+  })
+
+  selected = app.selected_suggestion
+  ui.table_list("changes", columns, suggestions.size, selected, height: :fit, (row, at) => {
+    (suggestion, column) = (suggestions[row], Column.all[at])
+    text = match column {
+      :change => summary(analysis, suggestion)
+      :cost => "{suggestion.cost}"
+      :worst_case if suggestion.excess == 0 => " fits"
+      :worst_case => " {length_text(suggestion.excess, analysis.places)} outside"
+      :mark => return show_mark("{app.revision} {advising.gap} {row}", analysis, suggestion.changes)
+    }
+
+    ui.label(text, align: column.align)
+  })
 }
 
 fn summary(analysis: Analysis, suggestion: Suggestion) -> Text {
@@ -128,31 +106,44 @@ fn summary(analysis: Analysis, suggestion: Suggestion) -> Text {
   }
 }
 
-fn sheet_after(analysis: Analysis, changes: [Change]) -> Sheet {
-  tighten.apply(analysis.sheet, changes) catch _ { panic("a suggestion can be applied") }
-}
+// This has none until its row is first drawn.
+data KeptMark { mark: Mark? = none }
 
-fn read_mark(bytes: [u8]) -> Mark? { Mark.from_name(try bytes.utf8()) }
-fn write_mark(mark: Mark, edit bytes: List<u8>) { bytes.extend(mark.name) }
+fn read_kept(bytes: [u8]) -> KeptMark? { KeptMark { mark: Mark.from_name(try bytes.utf8()) } }
+fn write_kept(kept: KeptMark, edit bytes: List<u8>) { bytes.extend(kept.mark?.name else "") }
 
 // A mark takes a look at every gap, which is too slow to repeat for each row at each key on a large
 // sheet. So it's kept for as long as `id` stands for the same changes to the same sheet.
 fn show_mark(id: Str, analysis: Analysis, changes: [Change]) {
-  ui.with_state("mark", id, Mark.unknown, read_mark, write_mark, (edit mark) => {
-    if mark is :unknown {
-      mark = report.mark_for(harm.between(analysis, sheet_after(analysis, changes)))
-    }
-
+  ui.with_state("mark", id, KeptMark {}, read_kept, write_kept, (edit kept) => {
+    mark = kept.mark else report.mark_for(harm.between(analysis, sheet_after(analysis, changes)))
+    kept.mark = mark
     if report.mark_cell(mark) is some(shown) { ui.label(shown.text, style: shown.style) }
   })
 }
 
-fn change_lines(analysis: Analysis, changed: Sheet, changes: [Change], width: Size) -> List<Line> {
-  (indexes, places) = (changes.map(change => change.index), analysis.places)
-  report.change_lines(analysis, changed, indexes, width, each => each.tolerance.text(places))
+fn sheet_after(analysis: Analysis, changes: [Change]) -> Sheet {
+  tighten.apply(analysis.sheet, changes) catch _ { panic("a suggestion can be applied") }
 }
 
-fn effect_lines(analysis: Analysis, changes: [Change], width: Size) -> List<Line> {
+// The gaps that are harmed, each change, and then every gap on the parts that change.
+fn detail_lines(analysis: Analysis, changes: [Change], width: Size) -> List<Line> {
+  changed = sheet_after(analysis, changes)
   effects = analysis.effects(changes) catch _ { panic("a suggestion can be applied") }
-  report.effect_lines(analysis, "Gaps on these parts", effects, width)
+  (indexes, places) = (changes.map(change => change.index), analysis.places)
+  report.harm_lines(analysis, harm.between(analysis, changed))
+    + report.change_lines(analysis, changed, indexes, width, each => each.tolerance.text(places))
+    + [line("")]
+    + report.effect_lines(analysis, "Gaps on these parts", effects, width)
+}
+
+fn unused_panel(lines: [Line], height: ui.Length) {
+  ui.panel("Prices that aren't used", height: height, () => {
+    ui.scroll_list("unused", lines.size, height: :fit, at => ui.styled_text(lines[at]))
+  })
+}
+
+fn unused_lines(analysis: Analysis, gap: Size) -> List<Line> {
+  :one(links) = analysis.findings[gap] else panic("a flagged gap has no suggestions")
+  report.unused_lines(analysis, chain.indexes_of(links))
 }
