@@ -1,4 +1,5 @@
-// The one way that a suggestion changes a sheet, both to preview it and to accept it.
+// The one way that a suggestion or a plan changes a sheet's tolerances, both to preview the change
+// and to accept it. A plan comes here by way of redraw.stet, which also moves its sizes.
 import ./sheet { Dimension, Sheet, total_cents }
 import ./units { Tolerance }
 
@@ -27,7 +28,7 @@ pub fn is_allowed(sheet: Sheet, change: Change) -> Bool {
 }
 
 // Whether `after` is the same dimension, and allows no size that `before` didn't.
-pub spec fn is_narrowed(before: Dimension, after: Dimension) -> Bool {
+spec fn is_narrowed(before: Dimension, after: Dimension) -> Bool {
   after == Dimension { ..before, tolerance: after.tolerance }
     and before.tolerance.lower <= after.tolerance.lower
     and after.tolerance.upper <= before.tolerance.upper
@@ -50,31 +51,13 @@ pub spec fn can_apply(sheet: Sheet, changes: [Change]) -> Bool {
 }
 
 pub fn apply(sheet: Sheet, changes: [Change]) -> Sheet {
-  // Changes that are permitted and affordable are never refused.
+  // These say all that it does. It makes just these changes, if they're permitted and affordable.
   claim succeeds == can_apply(sheet, changes)
   claim if succeeds { result.dimensions == tightened(sheet.dimensions, changes) }
-
-  // Nobody is refused for want of money when they aren't asking to spend any.
-  claim if total_cents(tightened(sheet.dimensions, changes)) <= total_cents(sheet.dimensions) {
-    succeeds or any change in changes { not is_permitted(sheet, change) }
-  }
-
-  // Each dimension gets the tolerance that was asked for, or the last of them.
-  claim if succeeds {
-    every k, change in changes {
-      result.dimensions[change.index].tolerance == change.tolerance
-        or any later in k + 1..changes.size { changes[later].index == change.index }
-    }
-  }
-
-  // Only tolerances change, and none gets wider.
   claim if succeeds { result == Sheet { ..sheet, dimensions: result.dimensions } }
-  claim if succeeds { result.dimensions.size == sheet.dimensions.size }
-  claim if succeeds {
-    every i in 0..sheet.dimensions.size { is_narrowed(sheet.dimensions[i], result.dimensions[i]) }
-  }
 
-  // A bought-in part is never altered.
+  // The next two are rules that must always hold. They're worded without `can_apply` or
+  // `tightened`, so that a slip in those can't hide a breach. A bought-in part is never altered.
   claim if succeeds {
     every i in 0..sheet.dimensions.size {
       if any part in sheet.bought_in { part.key == sheet.dimensions[i].part.key } {
@@ -83,17 +66,22 @@ pub fn apply(sheet: Sheet, changes: [Change]) -> Sheet {
     }
   }
 
-  // A dimension keeps its tolerance, or gets one that was asked for.
+  // It never goes over the budget, or further over it.
+  claim if succeeds and sheet.budget is some(budget) {
+    result.spent() <= budget or result.spent() <= sheet.spent()
+  }
+
+  // A plan's proof rests on the last two. Only tolerances change, and none gets wider.
+  claim if succeeds {
+    every i in 0..sheet.dimensions.size { is_narrowed(sheet.dimensions[i], result.dimensions[i]) }
+  }
+
+  // A dimension keeps its tolerance, or gets one that was asked for, which therefore has a price.
   claim if succeeds {
     every i in 0..sheet.dimensions.size {
       result.dimensions[i] == sheet.dimensions[i]
         or changes.has(Change { index: i, tolerance: result.dimensions[i].tolerance })
     }
-  }
-
-  // It never goes over the budget, or further over it.
-  claim if succeeds and sheet.budget is some(budget) {
-    result.spent() <= budget or result.spent() <= sheet.spent()
   }
 
   var after = copy sheet

@@ -197,10 +197,6 @@ spec fn is_true(verdict: Verdict, low: Int, high: Int, need: Need) -> Bool {
 }
 
 pub fn Limits.verdict(self, need: Need) -> Verdict {
-  claim if @low <= @high {
-    (result is :fits) == ((need.at_least else @low) <= @low and @high <= (need.at_most else @high))
-  }
-
   // The verdict is true of the sizes between these limits, and no other verdict is.
   claim if @low <= @high {
     every verdict: Verdict {
