@@ -14,6 +14,12 @@ import ./worst_case
 // For each stage of the search. Each then takes a few tenths of a second at most.
 const default_effort = Effort { steps_left: 200_000_000 }
 
+// The search is never cut short on a sheet with up to this many gaps, made-here dimensions in their
+// chains, and prices for each of those. README.md promises that.
+const few_gaps = 6
+const few_dimensions = 10
+const few_prices = 2
+
 // How many unflagged gaps fit after a plan, and what it adds to the cost of an assembly.
 pub data Gain { fitting: Size, cost: Money }
 
@@ -70,13 +76,14 @@ pub fn propose(analysis: Analysis, max_effort: Effort = default_effort) -> Propo
   }
 }
 
-// This takes in every sheet of up to six gaps, whose chains have up to ten made-here dimensions
-// with two prices each. The search for those is never cut short.
+// This takes in every sheet that has few gaps, dimensions and prices.
 fn is_small(clusters: [Cluster]) -> Bool {
-  clusters.sum(each => each.misfits.size) <= 6
-    and clusters.sum(each => each.ends.size) <= 2 * 6
-    and clusters.sum(each => each.members.size) <= 10
-    and clusters.all(each => each.members.all(member => member.choices.size <= 1 + 2))
+  // A gap has a low end and a high end. A dimension may keep its tolerance, or take a priced one.
+  (few_ends, few_choices) = (2 * few_gaps, 1 + few_prices)
+  clusters.sum(each => each.misfits.size) <= few_gaps
+    and clusters.sum(each => each.ends.size) <= few_ends
+    and clusters.sum(each => each.members.size) <= few_dimensions
+    and clusters.all(each => each.members.all(member => member.choices.size <= few_choices))
 }
 
 // The best outcome that's affordable, and the best at any cost.
