@@ -1,8 +1,24 @@
-// What holds on every page. A page's own tests are beside it, in view/.
+// What holds on every page, or takes in several. A page's own tests are beside it, in view/.
 import extra/tui { Style }
 import ./keyboard { clear, left, right }
 import ./samples { lopsided_stem, named, one_sided_groove, steam_valve }
 import ./view/driver { escape, frame_after, pause, type_into, valve_after }
+
+test "the README's tour of the sample valve goes as it says" {
+  var app = App.new(steam_valve())
+  expect type_into(edit app, "").contains("1.12 to 1.88 tight or loose")
+  expect type_into(edit app, "s").contains("Cheapest way to fit: 3 changes 2.70 fits")
+  expect type_into(edit app, "\rup").contains("3 afterwards, for 3.40.")
+}
+
+test "the README's own assembly is entered and cured as it says" {
+  var app = App.new(Sheet {})
+  _ = type_into(edit app, "2abody\tfloor\tlid\t30\t0.1\t0.05=1.20\r")
+  _ = type_into(edit app, "astem\tfloor\ttip\t29.7\t0.1\t0.05=0.60\r")
+  expect type_into(edit app, "1aplay\ttip\tlid\t0.15\r").contains("0.10 to 0.50 can be tight")
+  expect type_into(edit app, "s").contains("stem: floor → tip ±0.10 ±0.05 0.60")
+  expect type_into(edit app, "\r").contains("play 0.15 or more 0.15 to 0.45 fits")
+}
 
 test "the arrows turn to the dimensions and back" {
   expect valve_after(right).contains("Dimensions, in mm") and valve_after(right) == valve_after("2")
